@@ -1,0 +1,20 @@
+// What a template's author is told, whether it's a mistake in the template or in the data it uses.
+
+import ./span { Span }
+
+pub type ProblemKind = syntax
+
+// A place that a problem points at, and what the template does there.
+pub data Label { span: Span, note: Text = "" }
+
+pub data Problem { kind: ProblemKind, message: Text, labels: List<Label> } where labels.size > 0
+
+pub Problem is Shown {
+  fn text(self) -> Text {
+    "{@labels[0].span.line}:{@labels[0].span.column}: {@message}"
+  }
+}
+
+internal fn at(span: Span, kind: ProblemKind, take message: Text) -> Problem {
+  Problem { kind, message, labels: [Label { span }] }
+}
