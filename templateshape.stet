@@ -11,6 +11,10 @@ pub type Node = tree.Node
 pub type Literal = tree.Literal
 pub type Variable = tree.Variable
 pub type Comment = tree.Comment
+pub type Loop = tree.Loop
+pub type Choice = tree.Choice
+pub type Branch = tree.Branch
+pub type Condition = tree.Condition
 pub type DataPath = tree.DataPath
 pub type Span = span.Span
 

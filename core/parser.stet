@@ -1,12 +1,18 @@
 // Puts a template's text and tags together as a tree.
 
 import ./lexer { Tag }
-import ./problem { Problem }
-import ./span { Locator }
-import ./tokens
-import ./tree { Literal, Node }
+import ./problem { Label, Problem }
+import ./span { Locator, Span }
+import ./tokens { Block, Divider }
+import ./tree { Branch, Choice, Condition, DataPath, Literal, Loop, Node, max_nesting }
 
 type Parser { source: Str, tags: List<Tag>, tags_read: Size = 0, locator: Locator }
+
+// The opening tag of a block that's being read.
+data Opening { block: Block, tag: Span }
+
+// Some nodes of a block, and the tag that follows them.
+data Section { nodes: List<Node>, divider: Divider, tag: Span }
 
 pub fn parse(source: Str) -> List<Node> fails Problem {
   var locator = Locator.new(source)
@@ -17,16 +23,108 @@ pub fn parse(source: Str) -> List<Node> fails Problem {
   }
 
   var parser = Parser { source, tags, locator }
-  parser.body()
+  var nodes = List<Node>()
+  if parser.read_nodes(edit nodes, 0) is some((divider, tag)) {
+    fail problem.at(tag, :syntax, "this {spelling(divider)} isn't inside a block")
+  }
+
+  nodes
 }
 
-fn Parser.body(edit self) -> List<Node> {
-  var nodes = List<Node>()
+// Reads up to the next divider at this depth and returns it, or reads to the end of the source.
+fn Parser.read_nodes(edit self, edit nodes: List<Node>, depth: Int) -> (Divider, Span)?
+    fails Problem {
   loop {
     if @literal() is some(literal) { nodes.push(:literal(literal)) }
-    tag = @tags.get(@tags_read) else return nodes
+    next = try @tags.get(@tags_read)
     @tags_read += 1
-    nodes.push(tokens.read_tag(@source, tag, edit @locator))
+    (token, tag) = tokens.read_tag(@source, next, edit @locator)
+    nodes.push(match take token {
+      :node(node) => node
+      :open_loop(list, variable) => :each(@finish_loop(list, variable, tag, depth))
+      :open_choice(condition) => :choice(@finish_choice(condition, tag, depth))
+      :divider(divider) => return (divider, tag)
+    })
+  }
+}
+
+fn Parser.finish_loop(
+  edit self,
+  take list: DataPath,
+  take variable: Text,
+  tag: Span,
+  depth: Int,
+) -> Loop fails Problem {
+  opening = Opening { block: :each, tag }
+  section = @section(opening, depth)
+  otherwise = @finish_block(opening, section.divider, section.tag, depth)
+  Loop { list, variable, body: take section.nodes, otherwise, tag }
+}
+
+fn Parser.finish_choice(edit self, take first: Condition, first_tag: Span, depth: Int) -> Choice
+    fails Problem {
+  opening = Opening { block: :choice, tag: first_tag }
+  var branches = List<Branch>(), condition = first, tag = first_tag
+  loop {
+    section = @section(opening, depth)
+    branches.push(Branch { condition, body: take section.nodes, tag })
+    :otherwise_if(next) = section.divider else {
+      otherwise = @finish_block(opening, section.divider, section.tag, depth)
+      return Choice { branches, otherwise }
+    }
+
+    condition = next
+    tag = section.tag
+  }
+}
+
+// Given the divider after a block's last branch, closes the block and returns its "else" part.
+fn Parser.finish_block(
+  edit self,
+  opening: Opening,
+  divider: Divider,
+  tag: Span,
+  depth: Int,
+) -> List<Node> fails Problem {
+  if divider is not :otherwise {
+    opening.expect_close(divider, tag)
+    return []
+  }
+
+  section = @section(opening, depth)
+  opening.expect_close(section.divider, section.tag)
+  take section.nodes
+}
+
+fn Parser.section(edit self, opening: Opening, depth: Int) -> Section fails Problem {
+  if depth >= max_nesting { fail problem.too_deep(opening.tag, "blocks") }
+
+  var nodes = List<Node>()
+  (divider, tag) = @read_nodes(edit nodes, depth + 1) else fail problem.at(
+    opening.tag,
+    :syntax,
+    "this block is never closed by {opening.closing_tag()}",
+  )
+
+  Section { nodes, divider, tag }
+}
+
+fn Opening.expect_close(self, divider: Divider, tag: Span) fails Problem {
+  if divider is :close(block) and block == @block { return }
+  fail Problem {
+    kind: :syntax,
+    message: "expected {@closing_tag()}, but found {spelling(divider)}",
+    labels: [Label { span: tag }, Label { span: @tag, note: "the block opens here" }],
+  }
+}
+
+fn Opening.closing_tag(self) -> Text { spelling(:close(@block)) }
+
+fn spelling(divider: Divider) -> Text {
+  match divider {
+    :otherwise => `{{else}}`
+    :otherwise_if(_) => `{{else if}}`
+    :close(block) => "\{\{/{block.keyword}}}"
   }
 }
 

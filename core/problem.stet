@@ -1,8 +1,9 @@
 // What a template's author is told, whether it's a mistake in the template or in the data it uses.
 
 import ./span { Span }
+import ./tree { max_nesting }
 
-pub type ProblemKind = syntax
+pub type ProblemKind = syntax | too_deep
 
 // A place that a problem points at, and what the template does there.
 pub data Label { span: Span, note: Text = "" }
@@ -17,4 +18,8 @@ pub Problem is Shown {
 
 internal fn at(span: Span, kind: ProblemKind, take message: Text) -> Problem {
   Problem { kind, message, labels: [Label { span }] }
+}
+
+internal fn too_deep(span: Span, what: Str) -> Problem {
+  at(span, :too_deep, "{what} can't be nested more than {max_nesting} deep")
 }

@@ -2,28 +2,92 @@
 
 import scan
 import ./lexer { Tag, whitespace }
-import ./names { eat_name }
+import ./names { eat_name, name_bytes }
 import ./problem { Problem }
 import ./span { Locator, Span }
-import ./tree { Comment, DataPath, Literal, Node, Variable }
+import ./tree { Comment, Condition, DataPath, Literal, Node, Variable, max_nesting }
+
+const keywords = ["and", "as", "else", "not", "or"]
+
+internal table Block | keyword: Str {
+  each               | "each"
+  choice             | "if"
+}
+
+internal type Token =
+  | node(Node)
+  | open_loop(list: DataPath, variable: Text)
+  | open_choice(Condition)
+  | divider(Divider)
+
+// A tag that ends the nodes before it.
+internal type Divider = otherwise | otherwise_if(Condition) | close(Block)
 
 // `input` covers the inside of the tag, which begins at `offset` in the source.
 type TagReader { input: scan.Scanner, offset: Size, tag: Span, locator: Locator }
 
-internal fn read_tag(source: Str, tag: Tag, edit locator: Locator) -> Node fails Problem {
+internal fn read_tag(source: Str, tag: Tag, edit locator: Locator) -> (Token, Span) fails Problem {
   span = locator.span(tag.range.start, tag.range.end)
   input = scan.new(source[tag.inside.start..tag.inside.end])
   var reader = TagReader { input, offset: tag.inside.start, tag: span, locator }
-  node = reader.node()
+  token = reader.token()
   reader.skip_spaces()
   if not reader.input.is_at_end() { fail reader.expected("the end of the tag") }
-  node
+  (token, span)
 }
 
-fn TagReader.node(edit self) -> Node {
-  if @eat("!") { return :comment(@comment()) }
-  if @eat(`"`) { return :literal(@quoted()) }
-  :variable(Variable { path: @path(), tag: @tag })
+fn TagReader.token(edit self) -> Token {
+  if @eat("!") { return :node(:comment(@comment())) }
+  if @eat(`"`) { return :node(:literal(@quoted())) }
+  if @eat("#") { return @opening() }
+  if @eat("/") { return :divider(:close(@block())) }
+  if @eat_keyword("else") {
+    return :divider(if @eat_keyword("if") { :otherwise_if(@condition(0)) } else { :otherwise })
+  }
+
+  :node(:variable(Variable { path: @path(), tag: @tag }))
+}
+
+fn TagReader.block(edit self) -> Block {
+  for block in Block.all {
+    if @eat_keyword(block.keyword) { return block }
+  }
+
+  fail @expected(Block.all.map(block => "\"{block.keyword}\"").join(" or "))
+}
+
+fn TagReader.opening(edit self) -> Token {
+  match @block() {
+    :each => {
+      list = @path()
+      if not @eat_keyword("as") { fail @expected(`"as" and a name for each item`) }
+      :open_loop(list, @name())
+    }
+    :choice => :open_choice(@condition(0))
+  }
+}
+
+// "not" binds tightest, then "and", and then "or".
+fn TagReader.condition(edit self, depth: Int) -> Condition fails Problem {
+  var operands: List<Condition> = [@conjunction(depth)]
+  while @eat_keyword("or") { operands.push(@conjunction(depth)) }
+  if operands.size == 1 { operands.remove(0) } else { :any_of(operands) }
+}
+
+fn TagReader.conjunction(edit self, depth: Int) -> Condition fails Problem {
+  var operands: List<Condition> = [@operand(depth)]
+  while @eat_keyword("and") { operands.push(@operand(depth)) }
+  if operands.size == 1 { operands.remove(0) } else { :all_of(operands) }
+}
+
+fn TagReader.operand(edit self, depth: Int) -> Condition fails Problem {
+  if depth > max_nesting { fail problem.too_deep(@tag, "conditions") }
+  if @eat_keyword("not") { return :negated(@operand(depth + 1)) }
+  if not @eat("(") { return :test_of(@path()) }
+
+  inner = @condition(depth + 1)
+  if not @eat(")") { fail @expected("a closing parenthesis") }
+  inner
 }
 
 fn TagReader.comment(edit self) -> Comment {
@@ -53,7 +117,7 @@ fn TagReader.quoted(edit self) -> Literal {
 fn TagReader.path(edit self) -> DataPath {
   @skip_spaces()
   start = @position()
-  var names: List<Text> = [eat_name(edit @input) else fail @expected("a name")]
+  var names: List<Text> = [@name()]
   while @input.eat(".") {
     names.push(eat_name(edit @input) else fail @expected("a name after the dot"))
   }
@@ -61,11 +125,27 @@ fn TagReader.path(edit self) -> DataPath {
   DataPath { names, span: @span_from(start) }
 }
 
+// Reads a name that doesn't follow a dot, and so can't be a keyword.
+fn TagReader.name(edit self) -> Text {
+  @skip_spaces()
+  start = @position()
+  name = eat_name(edit @input) else fail @expected("a name")
+  if keywords.any(keyword => keyword == name) {
+    fail problem.at(@span_from(start), :syntax, "expected a name, but \"{name}\" is a keyword")
+  }
+
+  name
+}
+
 fn TagReader.skip_spaces(edit self) { @input.skip_while(whitespace) }
 
 fn TagReader.eat(edit self, symbol: Str) -> Bool {
   @skip_spaces()
   @input.eat(symbol)
+}
+
+fn TagReader.eat_keyword(edit self, keyword: Str) -> Bool {
+  @input.eat_keyword(keyword, name_bytes)
 }
 
 fn TagReader.position(self) -> Size { @offset + @input.offset() }

@@ -2,13 +2,37 @@
 
 import ./span { Span }
 
-pub type Node = literal(Literal) | variable(Variable) | comment(Comment)
+// How deep blocks, conditions and data may each nest. They're walked by recursion, here and in a
+// caller's renderer, so this is what keeps a template from overflowing the stack.
+pub const max_nesting = 64
+
+pub type Node =
+  | literal(Literal)
+  | variable(Variable)
+  | comment(Comment)
+  | each(Loop)
+  | choice(Choice)
 
 // Text to send as it is. It's never empty, and its span leaves out what was trimmed.
 pub data Literal { text: Text, span: Span }
 
 pub data Variable { path: DataPath, tag: Span }
 pub data Comment { text: Text, tag: Span }
+
+// `otherwise` is for an empty list, and doesn't see the variable. `tag` is the opening tag.
+pub data Loop { list: DataPath, variable: Text, body: List<Node>, otherwise: List<Node>, tag: Span }
+
+// An "#if" with each of its "else if" branches. The first whose condition holds is taken.
+pub data Choice { branches: List<Branch>, otherwise: List<Node> } where branches.size > 0
+pub data Branch { condition: Condition, body: List<Node>, tag: Span }
+
+// A test passes if its value is present, and isn't false or empty. Operands are evaluated from the
+// left, and only until the answer is known.
+pub type Condition =
+  | test_of(DataPath)
+  | negated(Condition)
+  | all_of(List<Condition>)
+  | any_of(List<Condition>)
 
 // Names joined by dots, such as "user.name".
 pub data DataPath { names: List<Text>, span: Span } where names.size > 0

@@ -1,4 +1,4 @@
-import templateshape { Node, Span, parse }
+import templateshape { Condition, Node, Span, parse }
 
 // Writes a tree compactly, without its spans.
 fn outline(nodes: [Node]) -> Text {
@@ -7,8 +7,23 @@ fn outline(nodes: [Node]) -> Text {
       :literal(literal) => "'{literal.text}'"
       :variable(variable) => variable.path.names.join(".")
       :comment(comment) => "comment({comment.text})"
+      :each(each) => "each({each.list.names.join(".")} as {each.variable}: {outline(each.body)} | {outline(each.otherwise)})"
+      :choice(choice) => {
+        branches =
+          choice.branches.map(branch => "{formula(branch.condition)}: {outline(branch.body)}")
+        "if({branches.join(" | ")} | {outline(choice.otherwise)})"
+      }
     })
     .join(" ")
+}
+
+fn formula(condition: Condition) -> Text {
+  match condition {
+    :test_of(path) => path.names.join(".")
+    :negated(inner) => "!{formula(inner)}"
+    :all_of(operands) => "[{operands.map(operand => formula(operand)).join(" & ")}]"
+    :any_of(operands) => "[{operands.map(operand => formula(operand)).join(" / ")}]"
+  }
 }
 
 fn parsed(source: Str) -> Text {
@@ -63,4 +78,56 @@ test "a mistake in a tag is located" {
 test "an unclosed comment can't swallow the next tag" {
   expect parsed(`{{! a } b {{c}}`)
     == `1:1: a comment with a tag in it is written {{!-- like this --}}`
+}
+
+test "loops and conditions nest, and may have an else" {
+  expect parsed(`{{#each a.b as c}}{{#if c}}x{{/if}}{{else}}y{{/each}}z`)
+    == "each(a.b as c: if(c: 'x' | ) | 'y') 'z'"
+  expect parsed(`{{#if a}}1{{else if b}}2{{ else if c }}3{{else}}4{{ /if }}`)
+    == "if(a: '1' | b: '2' | c: '3' | '4')"
+  expect parsed(`a {{~#if b~}} c {{~else~}} d {{~/if~}} e`) == "'a' if(b: 'c' | 'd') 'e'"
+}
+
+test "not binds tighter than and, which binds tighter than or" {
+  expect parsed(`{{#if not a and b or c and d}}{{/if}}`) == "if([[!a & b] / [c & d]]:  | )"
+  expect parsed(`{{#if not(a or b) and (c)}}{{/if}}`) == "if([![a / b] & c]:  | )"
+}
+
+test "a name may begin with a keyword, and a field may be one" {
+  expect parsed(`{{#if notes or order.not}}{{elsewhere}}{{/if}}`)
+    == "if([notes / order.not]: elsewhere | )"
+  expect parsed(`{{#each as x}}{{/each}}`) == `1:9: expected a name, but "as" is a keyword`
+}
+
+test "a mistake in a block is located" {
+  expect parsed(`a{{#if b}}c`) == `1:2: this block is never closed by {{/if}}`
+  expect parsed(`a{{/each}}`) == `1:2: this {{/each}} isn't inside a block`
+  expect parsed(`{{else}}`) == `1:1: this {{else}} isn't inside a block`
+  expect parsed(`{{#if a}}{{else}}{{else}}{{/if}}`) == `1:18: expected {{/if}}, but found {{else}}`
+  expect parsed(`{{#each a as b}}{{else if c}}{{/each}}`)
+    == `1:17: expected {{/each}}, but found {{else if}}`
+  expect parsed(`{{#each a}}{{/each}}`) == `1:10: expected "as" and a name for each item`
+  expect parsed(`{{#iffy a}}`) == `1:4: expected "each" or "if"`
+  expect parsed(`{{#if (a or b}}`) == "1:14: expected a closing parenthesis"
+  expect parsed(`{{#if a and}}`) == "1:12: expected a name"
+}
+
+test "a wrong closing tag shows the opening one too" {
+  _ = parse(`{{#if a}} {{#each b as c}} {{/if}}`) catch problem {
+    expect problem.labels.map(label => label.span.column) == [28, 11]
+    return
+  }
+
+  expect false
+}
+
+test "nesting has a limit, but a chain doesn't" {
+  _ = parse(`{{#if a}}`.repeat(64) + `{{/if}}`.repeat(64))
+  expect parsed(`{{#if a}}`.repeat(65)) == "1:577: blocks can't be nested more than 64 deep"
+
+  _ = parse(`{{#if ` + "not ".repeat(64) + `a}}{{/if}}`)
+  expect parsed(`{{#if ` + each("(", "not ").repeat(65) + "a}}")
+    == "1:1: conditions can't be nested more than 64 deep"
+
+  _ = parse(`{{#if a` + " and a".repeat(100) + "}}" + `{{else if a}}`.repeat(100) + `{{/if}}`)
 }
