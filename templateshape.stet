@@ -2,6 +2,7 @@
 
 pub module
 
+import ./core/fragments
 import ./core/parser
 import ./core/problem
 import ./core/span
@@ -15,6 +16,8 @@ pub type Loop = tree.Loop
 pub type Choice = tree.Choice
 pub type Branch = tree.Branch
 pub type Condition = tree.Condition
+pub type Fragment = tree.Fragment
+pub type Include = tree.Include
 pub type DataPath = tree.DataPath
 pub type Span = span.Span
 
@@ -22,5 +25,9 @@ pub type Problem = problem.Problem
 pub type ProblemKind = problem.ProblemKind
 pub type Label = problem.Label
 
-// Returns the syntax tree alone, or fails with a mistake in the syntax.
-pub fn parse(source: Str) -> List<Node> fails Problem { parser.parse(source) }
+// Returns the syntax tree alone, or fails with a mistake in the syntax or the fragments.
+pub fn parse(source: Str) -> List<Node> fails Problem {
+  nodes = parser.parse(source)
+  _ = fragments.collect(nodes)
+  nodes
+}

@@ -4,7 +4,7 @@ import ./lexer { Tag }
 import ./problem { Label, Problem }
 import ./span { Locator, Span }
 import ./tokens { Block, Divider }
-import ./tree { Branch, Choice, Condition, DataPath, Literal, Loop, Node, max_nesting }
+import ./tree { Branch, Choice, Condition, DataPath, Fragment, Literal, Loop, Node, max_nesting }
 
 type Parser { source: Str, tags: List<Tag>, tags_read: Size = 0, locator: Locator }
 
@@ -43,6 +43,7 @@ fn Parser.read_nodes(edit self, edit nodes: List<Node>, depth: Int) -> (Divider,
       :node(node) => node
       :open_loop(list, variable) => :each(@finish_loop(list, variable, tag, depth))
       :open_choice(condition) => :choice(@finish_choice(condition, tag, depth))
+      :open_fragment(name, parameters) => :fragment(@finish_fragment(name, parameters, tag, depth))
       :divider(divider) => return (divider, tag)
     })
   }
@@ -76,6 +77,24 @@ fn Parser.finish_choice(edit self, take first: Condition, first_tag: Span, depth
     condition = next
     tag = section.tag
   }
+}
+
+fn Parser.finish_fragment(
+  edit self,
+  take name: Text,
+  take parameters: List<Text>,
+  tag: Span,
+  depth: Int,
+) -> Fragment fails Problem {
+  // Inside a block, it would seem to depend on that block's condition or variable.
+  if depth > 0 {
+    fail problem.at(tag, :syntax, "a fragment can't be defined inside a block")
+  }
+
+  opening = Opening { block: :fragment, tag }
+  section = @section(opening, depth)
+  opening.expect_close(section.divider, section.tag)
+  Fragment { name, parameters, body: take section.nodes, tag, size: section.tag.end - tag.start }
 }
 
 // Given the divider after a block's last branch, closes the block and returns its "else" part.

@@ -3,7 +3,7 @@
 import ./span { Span }
 import ./tree { max_nesting }
 
-pub type ProblemKind = syntax | too_deep
+pub type ProblemKind = syntax | too_deep | bad_fragment
 
 // A place that a problem points at, and what the template does there.
 pub data Label { span: Span, note: Text = "" }

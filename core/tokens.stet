@@ -5,19 +5,21 @@ import ./lexer { Tag, whitespace }
 import ./names { eat_name, name_bytes }
 import ./problem { Problem }
 import ./span { Locator, Span }
-import ./tree { Comment, Condition, DataPath, Literal, Node, Variable, max_nesting }
+import ./tree { Comment, Condition, DataPath, Include, Literal, Node, Variable, max_nesting }
 
 const keywords = ["and", "as", "else", "not", "or"]
 
 internal table Block | keyword: Str {
   each               | "each"
   choice             | "if"
+  fragment           | "fragment"
 }
 
 internal type Token =
   | node(Node)
   | open_loop(list: DataPath, variable: Text)
   | open_choice(Condition)
+  | open_fragment(name: Text, parameters: List<Text>)
   | divider(Divider)
 
 // A tag that ends the nodes before it.
@@ -39,6 +41,7 @@ internal fn read_tag(source: Str, tag: Tag, edit locator: Locator) -> (Token, Sp
 fn TagReader.token(edit self) -> Token {
   if @eat("!") { return :node(:comment(@comment())) }
   if @eat(`"`) { return :node(:literal(@quoted())) }
+  if @eat(">") { return :node(:include(@include())) }
   if @eat("#") { return @opening() }
   if @eat("/") { return :divider(:close(@block())) }
   if @eat_keyword("else") {
@@ -64,7 +67,44 @@ fn TagReader.opening(edit self) -> Token {
       :open_loop(list, @name())
     }
     :choice => :open_choice(@condition(0))
+    :fragment => {
+      name = @name()
+      :open_fragment(name, @parameters())
+    }
   }
+}
+
+fn TagReader.parameters(edit self) -> List<Text> {
+  var parameters = Set<Text>()
+  while @has_another_item(parameters.size) {
+    name = @name()
+    if parameters.has(name) {
+      fail problem.at(
+        @span_from(@position() - name.size),
+        :syntax,
+        "two parameters are named \"{name}\"",
+      )
+    }
+
+    parameters.add(name)
+  }
+
+  parameters.keys()
+}
+
+fn TagReader.include(edit self) -> Include {
+  name = @name()
+  var arguments = List<DataPath>()
+  while @has_another_item(arguments.size) { arguments.push(@path()) }
+  Include { name, arguments, tag: @tag }
+}
+
+// Reads the punctuation of a list such as "(a, b)", which can be left out if it's empty.
+fn TagReader.has_another_item(edit self, items_read: Size) -> Bool {
+  if items_read == 0 { return @eat("(") and not @eat(")") }
+  if @eat(")") { return false }
+  if not @eat(",") { fail @expected("a comma or a closing parenthesis") }
+  true
 }
 
 // "not" binds tightest, then "and", and then "or".

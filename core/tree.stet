@@ -12,6 +12,8 @@ pub type Node =
   | comment(Comment)
   | each(Loop)
   | choice(Choice)
+  | fragment(Fragment)
+  | include(Include)
 
 // Text to send as it is. It's never empty, and its span leaves out what was trimmed.
 pub data Literal { text: Text, span: Span }
@@ -33,6 +35,11 @@ pub type Condition =
   | negated(Condition)
   | all_of(List<Condition>)
   | any_of(List<Condition>)
+
+// A definition, which prints nothing where it stands. Its body sees its parameters and the caller's
+// data. `size` counts its bytes in the source, with both of its tags.
+pub data Fragment { name: Text, parameters: List<Text>, body: List<Node>, tag: Span, size: Size }
+pub data Include { name: Text, arguments: List<DataPath>, tag: Span }
 
 // Names joined by dots, such as "user.name".
 pub data DataPath { names: List<Text>, span: Span } where names.size > 0

@@ -13,6 +13,10 @@ fn outline(nodes: [Node]) -> Text {
           choice.branches.map(branch => "{formula(branch.condition)}: {outline(branch.body)}")
         "if({branches.join(" | ")} | {outline(choice.otherwise)})"
       }
+      :fragment(fragment) =>
+        "fragment({fragment.name} [{fragment.parameters.join(" ")}]: {outline(fragment.body)})"
+      :include(include) =>
+        "include({include.name} [{include.arguments.map(path => path.names.join(".")).join(" ")}])"
     })
     .join(" ")
 }
@@ -107,7 +111,7 @@ test "a mistake in a block is located" {
   expect parsed(`{{#each a as b}}{{else if c}}{{/each}}`)
     == `1:17: expected {{/each}}, but found {{else if}}`
   expect parsed(`{{#each a}}{{/each}}`) == `1:10: expected "as" and a name for each item`
-  expect parsed(`{{#iffy a}}`) == `1:4: expected "each" or "if"`
+  expect parsed(`{{#iffy a}}`) == `1:4: expected "each" or "if" or "fragment"`
   expect parsed(`{{#if (a or b}}`) == "1:14: expected a closing parenthesis"
   expect parsed(`{{#if a and}}`) == "1:12: expected a name"
 }
@@ -130,4 +134,18 @@ test "nesting has a limit, but a chain doesn't" {
     == "1:1: conditions can't be nested more than 64 deep"
 
   _ = parse(`{{#if a` + " and a".repeat(100) + "}}" + `{{else if a}}`.repeat(100) + `{{/if}}`)
+}
+
+test "a fragment may have parameters, and may be included before it's defined" {
+  expect parsed(
+    `{{> f(a.b, c)}}{{#fragment f(x, y)}}{{x}}{{>g()}}{{/fragment}}{{#fragment g}}!{{/fragment}}`
+  ) == "include(f [a.b c]) fragment(f [x y]: x include(g [])) fragment(g []: '!')"
+}
+
+test "a mistake in a fragment's tag is located" {
+  expect parsed(`{{#fragment f(a, a)}}`) == `1:18: two parameters are named "a"`
+  expect parsed(`{{> f(a b)}}`) == "1:9: expected a comma or a closing parenthesis"
+  expect parsed(`{{> f(a,)}}`) == "1:9: expected a name"
+  expect parsed(`{{#if a}}{{#fragment f}}`) == "1:10: a fragment can't be defined inside a block"
+  expect parsed(`{{#fragment f}}{{else}}`) == `1:16: expected {{/fragment}}, but found {{else}}`
 }

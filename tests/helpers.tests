@@ -1,0 +1,7 @@
+import templateshape { Problem }
+
+// A problem's message, and then each label's note and the source that it points at.
+pub fn summary(problem: Problem, source: Str) -> Text {
+  labels = problem.labels.map(label => "[{source[label.span.start..label.span.end]}] {label.note}")
+  "{problem.message}: {labels.map(label => label.trim()).join(", ")}"
+}
