@@ -2,9 +2,11 @@
 
 pub module
 
+import scan
 import ./core/fragments
 import ./core/parser
 import ./core/problem
+import ./core/shape
 import ./core/span
 import ./core/tree
 
@@ -20,6 +22,10 @@ pub type Fragment = tree.Fragment
 pub type Include = tree.Include
 pub type DataPath = tree.DataPath
 pub type Span = span.Span
+
+pub type Shape = shape.Shape
+pub type Record = shape.Record
+pub type NotationError = scan.ParseError
 
 pub type Problem = problem.Problem
 pub type ProblemKind = problem.ProblemKind

@@ -1,0 +1,79 @@
+// Describes data, both what a template needs and what a caller provides.
+
+import scan { ParseError, Scanner }
+import ./names { eat_name }
+import ./tree { max_nesting }
+
+// Text is anything printable, such as a number or a date. A flag can only be tested. Every value
+// can be, so where a template needs a flag, a value of any shape will do.
+pub type Shape = flag | text | list(Shape) | record(Record) | optional(Shape)
+
+// Two records are equal whatever the order of their fields.
+pub data Record { fields: Map<Text, Shape> }
+
+// Reads the notation that a Record prints as, such as "{name: text, tags: [text], is_new: flag?}".
+pub fn Record.parse(notation: Str) -> Record fails ParseError {
+  var input = scan.new(notation)
+  input.expect_token("\{")
+  record = read_fields(edit input, 1)
+  input.expect_end()
+  record
+}
+
+fn read_fields(edit input: Scanner, depth: Int) -> Record fails ParseError {
+  var fields = Map<Text, Shape>()
+  while not input.eat_token("}") {
+    _ = input.skip_to_token()
+    start = input.offset()
+    name = eat_name(edit input) else fail input.error("expected a field's name")
+    if fields.has(name) { fail input.error_at(start, "two fields are named {name}") }
+
+    input.expect_token(":")
+    fields[name] = read_shape(edit input, depth)
+    if input.skip_to_token() != '}' { input.expect_token(",") }
+  }
+
+  Record { fields }
+}
+
+fn read_shape(edit input: Scanner, depth: Int) -> Shape fails ParseError {
+  if depth > max_nesting {
+    fail input.error("data can't be nested more than {max_nesting} deep")
+  }
+
+  shape: Shape = if input.eat_token("\{") {
+    :record(read_fields(edit input, depth + 1))
+  } else if input.eat_token("[") {
+    item = read_shape(edit input, depth + 1)
+    input.expect_token("]")
+    :list(item)
+  } else if input.eat_token("text") {
+    :text
+  } else if input.eat_token("flag") {
+    :flag
+  } else {
+    fail input.error("expected text, flag, a list or a record")
+  }
+
+  if input.eat_token("?") { :optional(shape) } else { shape }
+}
+
+pub Record is Shown {
+  fn text(self) -> Text {
+    fields = @fields.map((name, shape) => "{name}: {shape}")
+    "\{{fields.join(", ")}}"
+  }
+}
+
+pub Shape is Shown {
+  fn text(self) -> Text {
+    match self {
+      :flag => "flag"
+      :text => "text"
+      :list(item) => "[{item}]"
+      :record(record) => "{record}"
+      :optional(:optional(inner)) => "{Shape.optional(inner)}"
+      :optional(inner) => "{inner}?"
+    }
+  }
+}
