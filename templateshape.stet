@@ -4,6 +4,7 @@ pub module
 
 import scan
 import ./core/fragments
+import ./core/infer
 import ./core/parser
 import ./core/problem
 import ./core/shape
@@ -30,6 +31,16 @@ pub type NotationError = scan.ParseError
 pub type Problem = problem.Problem
 pub type ProblemKind = problem.ProblemKind
 pub type Label = problem.Label
+
+// A template that has no mistakes of its own, and the shape of the data that it needs.
+pub type Template { pub readonly tree: List<Node>, pub readonly shape: Record }
+
+// Parses a template and works out its shape, or fails with one of its mistakes.
+pub fn analyze(source: Str) -> Template fails Problem {
+  nodes = parse(source)
+  needs = infer.needs_of(nodes)
+  Template { tree: nodes, shape: needs.shape() }
+}
 
 // Returns the syntax tree alone, or fails with a mistake in the syntax or the fragments.
 pub fn parse(source: Str) -> List<Node> fails Problem {

@@ -3,12 +3,14 @@
 import ./span { Span }
 import ./tree { max_nesting }
 
-pub type ProblemKind = syntax | too_deep | bad_fragment
+pub type ProblemKind = syntax | too_deep | bad_fragment | conflict
 
 // A place that a problem points at, and what the template does there.
 pub data Label { span: Span, note: Text = "" }
 
-pub data Problem { kind: ProblemKind, message: Text, labels: List<Label> } where labels.size > 0
+// `path` names the data that it's about, if any, as in "orders[].total".
+pub data Problem { kind: ProblemKind, message: Text, labels: List<Label>, path: Text? = none }
+  where labels.size > 0
 
 pub Problem is Shown {
   fn text(self) -> Text {

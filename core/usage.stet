@@ -1,0 +1,67 @@
+// The uses of one path, and what they demand of its value.
+
+import ./problem { Label }
+import ./span { Span }
+
+pub table Kind | noun: Str {
+  text         | "text"
+  list         | "a list"
+  record       | "a record"
+}
+
+// In "{{a.b}}", a is opened and a.b is printed. A role with no kind accepts any value, or none.
+pub table Role | kind: Kind? | note: Str {
+  printed      | :text       | "printed as text"
+  looped       | :list       | "looped over as a list"
+  opened       | :record     | "used as a record"
+  tested       | none        | "tested"
+}
+
+pub data Use { role: Role, span: Span }
+
+pub fn Use.label(self) -> Label { Label { span: @span, note: @role.note } }
+
+pub data Conflict { earlier: Use, later: Use }
+
+// `deciding` is the first use that has a kind.
+pub type Usage { pub readonly uses: List<Use> = [], deciding: Use? = none }
+  claim if @deciding is some(use) { @uses.has(use) and use.role.kind is not none }
+  claim every use in @uses {
+    use.role.kind is none or use.role.kind == @deciding?.role.kind
+  }
+
+pub fn Usage.new() -> Usage { Usage {} }
+
+pub fn Usage.add(edit self, use: Use) fails Conflict {
+  // A use is refused exactly when it can't share a value with an earlier one, and both are shown.
+  claim fails == (old @uses).any(earlier => clash(earlier.role, use.role))
+  claim if fails Conflict(conflict) {
+    (old @uses).has(conflict.earlier)
+      and conflict.later == use
+      and clash(conflict.earlier.role, use.role)
+  }
+
+  claim @uses == if succeeds { old @uses + [use] } else { old @uses }
+
+  if use.role.kind is some(kind) {
+    earlier = @deciding else use
+    if earlier.role.kind != kind { fail Conflict { earlier, later: use } }
+    @deciding = earlier
+  }
+
+  @uses.push(use)
+}
+
+// Returns none if a value of any kind will do.
+pub fn Usage.kind(self) -> Kind? {
+  claim (result == :text) == @uses.any(use => use.role is :printed)
+  claim (result == :list) == @uses.any(use => use.role is :looped)
+  claim (result == :record) == @uses.any(use => use.role is :opened)
+
+  @deciding?.role.kind
+}
+
+// This is written without the table of roles, so that it checks the table too.
+spec fn clash(a: Role, b: Role) -> Bool {
+  a != b and a is :printed | :looped | :opened and b is :printed | :looped | :opened
+}

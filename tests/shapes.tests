@@ -1,0 +1,61 @@
+import ./helpers { needed }
+
+test "dots make records, and loops make lists" {
+  expect needed("plain") == `{}`
+  expect needed(`{{user.name}} {{total}} {{user.address.city}} {{total}}`)
+    == `{user: {name: text, address: {city: text}}, total: text}`
+  expect needed(`{{#each rows as row}}{{#each row as cell}}{{cell}}{{/each}}{{/each}}`)
+    == `{rows: [[text]]}`
+}
+
+test "two loops over one list add to the same item" {
+  expect needed(`{{#each xs as a}}{{a.b}}{{/each}}{{#each xs as c}}{{c.d}}{{/each}}`)
+    == `{xs: [{b: text, d: text}]}`
+}
+
+test "a loop sees outer variables and the root" {
+  expect needed(
+    `{{#each orders as o}}{{#each o.lines as l}}{{l.sku}}{{o.id}}{{shop}}{{/each}}{{/each}}`
+  ) == `{orders: [{lines: [{sku: text}], id: text}], shop: text}`
+}
+
+test "a variable ends with its loop's body" {
+  expect needed(`{{#each xs as x}}{{x.a}}{{else}}{{x.b}}{{/each}}{{x.c}}`)
+    == `{xs: [{a: text}], x: {b: text, c: text}}`
+}
+
+test "a variable hides another of its name until its loop ends" {
+  expect needed(`{{#each x as x}}{{#each x.a as x}}{{x.b}}{{/each}}{{x.c}}{{/each}}`)
+    == `{x: [{a: [{b: text}], c: text}]}`
+}
+
+test "a value of any kind can be tested" {
+  expect needed(`{{a}}{{#if a or b or c}}{{/if}}{{b.x}}{{#each c as y}}{{y}}{{/each}}`)
+    == `{a: text, b: {x: text}, c: [text]}`
+}
+
+test "a path that's both a list and text is an error that shows both uses" {
+  expect needed(`{{#each o.tags as t}}{{/each}} {{o.tags}}`)
+    == "o.tags can't be both looped over as a list and printed as text: [o.tags] looped over as a list, [o.tags] printed as text"
+}
+
+test "a conflict is found through other names, and across branches" {
+  expect needed(
+    `{{#if x}}{{#each os as a}}{{a.tags}}{{/each}}{{else}}{{#each os as b}}{{#each b.tags as t}}{{/each}}{{/each}}{{/if}}`
+  )
+    == "os[].tags can't be both printed as text and looped over as a list: [a.tags] printed as text, [b.tags] looped over as a list"
+}
+
+test "a record is neither text nor a list" {
+  expect needed(`{{a.b.c}}{{a.b}}`)
+    == "a.b can't be both used as a record and printed as text: [a.b] used as a record, [a.b] printed as text"
+  expect needed(`{{#each a as b}}{{/each}}{{#if a.size}}{{/if}}`)
+    == "a can't be both looped over as a list and used as a record: [a] looped over as a list, [a] used as a record"
+}
+
+test "data can't nest without limit" {
+  deepest = "a" + ".a".repeat(63)
+  expect needed(`{{` + deepest + "}}") == `{a: `.repeat(64) + "text" + "}".repeat(64)
+  expect needed(`{{#each ` + deepest + ` as b}}{{/each}}`)
+    .starts_with("data can't be nested more than 64 deep")
+}
