@@ -1,13 +1,24 @@
 // Walks a tree, and records each use of a path against the data that it stands for.
 
+import ./guards { Names }
 import ./needs { Needs, SlotId }
 import ./problem { Problem }
 import ./span { Span }
 import ./tree { Choice, Condition, DataPath, Loop, Node }
 import ./usage { Role, Use }
 
-// `variables` has the names that are in scope. Any other name is a field of the root.
-type Walker { needs: Needs, variables: Map<Text, SlotId> = Map() }
+// One value at the time of rendering. Two nested loops over a list share its item's slot, but a
+// test of one's item says nothing about the other's. So `origin` numbers the loop whose item the
+// value is a part of, and is 0 outside any item.
+data Value { slot: SlotId, origin: Int }
+
+type Walker {
+  needs: Needs,
+  variables: Map<Text, Value> = Map(),  // Any other name is a field of the root.
+  loops_seen: Int = 0,
+  guarded: Set<Value> = Set(),    // The values whose tests have passed on the way here.
+  guard_order: List<Value> = [],  // The same values, so that the newest can be dropped.
+}
 
 pub fn needs_of(nodes: [Node]) -> Needs fails Problem {
   var walker = Walker { needs: Needs.new() }
@@ -28,7 +39,8 @@ fn Walker.walk(edit self, nodes: [Node]) fails Problem {
 
 fn Walker.walk_loop(edit self, each: Loop) fails Problem {
   list = @use_path(each.list, :looped)
-  item = @needs.child(list, :item, each.list.span)
+  @loops_seen += 1
+  item = Value { slot: @needs.child(list.slot, :item, each.list.span), origin: @loops_seen }
 
   shadowed = @variables.swap_remove(each.variable)
   @variables[each.variable] = item
@@ -39,34 +51,82 @@ fn Walker.walk_loop(edit self, each: Loop) fails Problem {
   @walk(each.otherwise)
 }
 
+// A branch is reached when its condition holds and all those before it have failed.
 fn Walker.walk_choice(edit self, choice: Choice) fails Problem {
+  outside = @guard_order.size
   for branch in choice.branches {
     @walk_condition(branch.condition)
+
+    before_branch = @guard_order.size
+    @assume(branch.condition, true)
     @walk(branch.body)
+    @drop_guards(before_branch)
+
+    @assume(branch.condition, false)
   }
 
   @walk(choice.otherwise)
+  @drop_guards(outside)
 }
 
 fn Walker.walk_condition(edit self, condition: Condition) fails Problem {
   match condition {
     :test_of(path) => _ = @use_path(path, :tested)
     :negated(inner) => @walk_condition(inner)
-    :all_of(operands) | :any_of(operands) => for operand in operands { @walk_condition(operand) }
+    :all_of(operands) => @walk_operands(operands, true)
+    :any_of(operands) => @walk_operands(operands, false)
   }
 }
 
-// Records a use of the path, and of each record on the way to it.
-fn Walker.use_path(edit self, path: DataPath, role: Role) -> SlotId fails Problem {
-  first = path.names[0]
-  var span = Span { ..path.span, end: path.span.start + first.size }
-  var slot = @variables.get(first) else @needs.child(@needs.root(), :field(first), span)
-  for name in path.names[1..] {
-    @needs.add_use(slot, Use { role: :opened, span })
-    span.end += ".".size + name.size
-    slot = @needs.child(slot, :field(name), span)
+// An operand is only evaluated if all those before it came out as `continues_on`.
+fn Walker.walk_operands(edit self, operands: [Condition], continues_on: Bool) fails Problem {
+  outside = @guard_order.size
+  for operand in operands {
+    @walk_condition(operand)
+    @assume(operand, continues_on)
   }
 
-  @needs.add_use(slot, Use { role, span })
-  slot
+  @drop_guards(outside)
+}
+
+// Adds the guards that follow from the outcome of a condition that has just been walked.
+fn Walker.assume(edit self, condition: Condition, outcome: Bool) {
+  for names in guards.passed_tests(condition, outcome) {
+    value = @find_value(names) else panic("walking a condition adds the slots of its paths")
+    if not @guarded.has(value) {
+      @guarded.add(value)
+      @guard_order.push(value)
+    }
+  }
+}
+
+fn Walker.drop_guards(edit self, kept: Size) {
+  for value in @guard_order.split_off(kept) { _ = @guarded.swap_remove(value) }
+}
+
+fn Walker.find_value(self, names: Names) -> Value? {
+  var value = @variables.get(names[0])
+    else Value { slot: try @needs.find_field(@needs.root(), names[0]), origin: 0 }
+  for name in names[1..] { value.slot = try @needs.find_field(value.slot, name) }
+  value
+}
+
+// Records a use of the path, and of each record on the way to it.
+fn Walker.use_path(edit self, path: DataPath, role: Role) -> Value fails Problem {
+  first = path.names[0]
+  var span = Span { ..path.span, end: path.span.start + first.size }
+  var value = @variables.get(first)
+    else Value { slot: @needs.child(@needs.root(), :field(first), span), origin: 0 }
+  for name in path.names[1..] {
+    @add_use(value, :opened, span)
+    span.end += ".".size + name.size
+    value.slot = @needs.child(value.slot, :field(name), span)
+  }
+
+  @add_use(value, role, span)
+  value
+}
+
+fn Walker.add_use(edit self, value: Value, role: Role, span: Span) fails Problem {
+  @needs.add_use(value.slot, Use { role, span, is_guarded: @guarded.has(value) })
 }

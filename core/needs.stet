@@ -25,6 +25,10 @@ internal fn Needs.new() -> Needs { Needs { slots: [Slot {}] } }
 // The record that the caller passes to the template. It has no uses of its own.
 internal fn Needs.root(self) -> SlotId { SlotId.at(@slots, 0) }
 
+internal fn Needs.find_field(self, parent: SlotId, name: Str) -> SlotId? {
+  @slots[parent].children.get(:field(name))
+}
+
 // Finds a slot's child, or adds it. `span` is the place in the template that leads to it.
 internal fn Needs.child(edit self, parent: SlotId, step: Step, span: Span) -> SlotId fails Problem {
   if @slots[parent].children.get(step) is some(child) { return child }
@@ -73,7 +77,7 @@ fn Needs.record_of(self, slot: Slot) -> Record {
 }
 
 fn Needs.shape_of(self, slot: Slot) -> Shape {
-  match slot.usage.kind() {
+  shape: Shape = match slot.usage.kind() {
     none => :flag
     some(:text) => :text
     some(:record) => :record(@record_of(slot))
@@ -82,4 +86,6 @@ fn Needs.shape_of(self, slot: Slot) -> Shape {
       :list(@shape_of(@slots[item]))
     }
   }
+
+  if slot.usage.is_optional() { :optional(shape) } else { shape }
 }

@@ -17,7 +17,11 @@ pub table Role | kind: Kind? | note: Str {
   tested       | none        | "tested"
 }
 
-pub data Use { role: Role, span: Span }
+// `is_guarded` says that the use is only reached once a test of the same value has passed.
+pub data Use { role: Role, span: Span, is_guarded: Bool }
+
+// Whether rendering would go wrong here if the value were absent.
+pub fn Use.needs_value(self) -> Bool { @role.kind is not none and not @is_guarded }
 
 pub fn Use.label(self) -> Label { Label { span: @span, note: @role.note } }
 
@@ -59,6 +63,12 @@ pub fn Usage.kind(self) -> Kind? {
   claim (result == :record) == @uses.any(use => use.role is :opened)
 
   @deciding?.role.kind
+}
+
+pub fn Usage.is_optional(self) -> Bool {
+  claim result == every use in @uses { use.is_guarded or use.role is :tested }
+
+  not @uses.any(use => use.needs_value())
 }
 
 // This is written without the table of roles, so that it checks the table too.
