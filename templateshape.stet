@@ -36,15 +36,18 @@ pub type Label = problem.Label
 pub type Template { pub readonly tree: List<Node>, pub readonly shape: Record }
 
 // Parses a template and works out its shape, or fails with one of its mistakes.
-pub fn analyze(source: Str) -> Template fails Problem {
-  nodes = parse(source)
-  needs = infer.needs_of(nodes)
+//
+// A few fragments that each include the next one twice can stand for gigabytes. So a fragment's
+// size counts against `max_included_bytes` each time that it's included.
+pub fn analyze(source: Str, max_included_bytes: Size = 1_000_000) -> Template fails Problem {
+  nodes = parser.parse(source)
+  needs = infer.needs_of(nodes, max_included_bytes)
   Template { tree: nodes, shape: needs.shape() }
 }
 
 // Returns the syntax tree alone, or fails with a mistake in the syntax or the fragments.
 pub fn parse(source: Str) -> List<Node> fails Problem {
   nodes = parser.parse(source)
-  _ = fragments.collect(nodes)
+  fragments.check(nodes)
   nodes
 }

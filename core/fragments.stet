@@ -5,9 +5,11 @@ import ./problem { Label, Problem }
 import ./tree { Fragment, Include, Node }
 
 // Each name is defined once, each include matches its fragment, and no fragment includes itself.
-pub type Fragments { by_name: Map<Str, read Fragment> }
+internal type Fragments { by_name: Map<Str, read Fragment> }
 
-pub fn collect(nodes: [Node]) -> Fragments fails Problem {
+pub fn check(nodes: [Node]) fails Problem { _ = collect(nodes) }
+
+internal fn collect(nodes: [Node]) -> Fragments fails Problem {
   var fragments = Fragments { by_name: Map() }
   for node in nodes {
     if node is :fragment(fragment) {

@@ -1,10 +1,11 @@
 // Walks a tree, and records each use of a path against the data that it stands for.
 
+import ./fragments { Fragments }
 import ./guards { Names }
 import ./needs { Needs, SlotId }
 import ./problem { Problem }
 import ./span { Span }
-import ./tree { Choice, Condition, DataPath, Loop, Node }
+import ./tree { Choice, Condition, DataPath, Include, Loop, Node, max_nesting }
 import ./usage { Role, Use }
 
 // One value at the time of rendering. Two nested loops over a list share its item's slot, but a
@@ -13,15 +14,21 @@ import ./usage { Role, Use }
 data Value { slot: SlotId, origin: Int }
 
 type Walker {
+  fragments: read Fragments,
+  max_included_bytes: Size,
   needs: Needs,
+  included_bytes: Int = 0,
+  included_at: Span? = none,
+  depth: Int = 0,                       // Counts the blocks and includes around this point.
   variables: Map<Text, Value> = Map(),  // Any other name is a field of the root.
   loops_seen: Int = 0,
   guarded: Set<Value> = Set(),    // The values whose tests have passed on the way here.
   guard_order: List<Value> = [],  // The same values, so that the newest can be dropped.
 }
 
-pub fn needs_of(nodes: [Node]) -> Needs fails Problem {
-  var walker = Walker { needs: Needs.new() }
+pub fn needs_of(nodes: [Node], max_included_bytes: Size) -> Needs fails Problem {
+  defined = fragments.collect(nodes)
+  var walker = Walker { fragments: defined, max_included_bytes, needs: Needs.new() }
   walker.walk(nodes)
   take walker.needs
 }
@@ -29,12 +36,42 @@ pub fn needs_of(nodes: [Node]) -> Needs fails Problem {
 fn Walker.walk(edit self, nodes: [Node]) fails Problem {
   for node in nodes {
     match node {
-      :literal(_) | :comment(_) | :fragment(_) | :include(_) => {}
+      :literal(_) | :comment(_) | :fragment(_) => {}
       :variable(variable) => _ = @use_path(variable.path, :printed)
       :each(each) => @walk_loop(each)
       :choice(choice) => @walk_choice(choice)
+      :include(include) => @walk_include(include)
     }
   }
+}
+
+fn Walker.walk_inside(edit self, tag: Span, nodes: [Node]) fails Problem {
+  if @depth >= max_nesting { fail problem.too_deep(tag, "blocks and includes") }
+
+  @depth += 1
+  @walk(nodes)
+  @depth -= 1
+}
+
+// A fragment is walked again for each include, since its arguments and guards may differ.
+fn Walker.walk_include(edit self, include: Include) fails Problem {
+  fragment = @fragments.target_of(include)
+  @included_bytes += fragment.size
+  if @included_bytes > @max_included_bytes {
+    message =
+      "the included fragments add up to more than {@max_included_bytes} bytes (max_included_bytes)"
+    fail problem.at(@included_at else include.tag, :too_large, message)
+  }
+
+  var parameters = Map<Text, Value>()
+  for i, name in fragment.parameters { parameters[name] = @use_path(include.arguments[i], :passed) }
+
+  outer_variables = replace(edit @variables, parameters)
+  outer_include = @included_at
+  @included_at = outer_include else include.tag
+  @walk_inside(include.tag, fragment.body)
+  @included_at = outer_include
+  @variables = outer_variables
 }
 
 fn Walker.walk_loop(edit self, each: Loop) fails Problem {
@@ -44,11 +81,11 @@ fn Walker.walk_loop(edit self, each: Loop) fails Problem {
 
   shadowed = @variables.swap_remove(each.variable)
   @variables[each.variable] = item
-  @walk(each.body)
+  @walk_inside(each.tag, each.body)
   _ = @variables.swap_remove(each.variable)
   if shadowed is some(outer) { @variables[each.variable] = outer }
 
-  @walk(each.otherwise)
+  @walk_inside(each.tag, each.otherwise)
 }
 
 // A branch is reached when its condition holds and all those before it have failed.
@@ -59,13 +96,13 @@ fn Walker.walk_choice(edit self, choice: Choice) fails Problem {
 
     before_branch = @guard_order.size
     @assume(branch.condition, true)
-    @walk(branch.body)
+    @walk_inside(branch.tag, branch.body)
     @drop_guards(before_branch)
 
     @assume(branch.condition, false)
   }
 
-  @walk(choice.otherwise)
+  @walk_inside(choice.branches[0].tag, choice.otherwise)
   @drop_guards(outside)
 }
 
@@ -128,5 +165,10 @@ fn Walker.use_path(edit self, path: DataPath, role: Role) -> Value fails Problem
 }
 
 fn Walker.add_use(edit self, value: Value, role: Role, span: Span) fails Problem {
-  @needs.add_use(value.slot, Use { role, span, is_guarded: @guarded.has(value) })
+  @needs.add_use(value.slot, Use {
+    role,
+    span,
+    included_at: @included_at,
+    is_guarded: @guarded.has(value),
+  })
 }

@@ -3,10 +3,11 @@
 import ./span { Span }
 import ./tree { max_nesting }
 
-pub type ProblemKind = syntax | too_deep | bad_fragment | conflict
+pub type ProblemKind = syntax | too_deep | too_large | bad_fragment | conflict
 
-// A place that a problem points at, and what the template does there.
-pub data Label { span: Span, note: Text = "" }
+// A place that a problem points at, and what the template does there. For a use inside a
+// fragment, `included_at` is the tag outside all fragments that leads to it.
+pub data Label { span: Span, note: Text = "", included_at: Span? = none }
 
 // `path` names the data that it's about, if any, as in "orders[].total".
 pub data Problem { kind: ProblemKind, message: Text, labels: List<Label>, path: Text? = none }

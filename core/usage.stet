@@ -15,15 +15,18 @@ pub table Role | kind: Kind? | note: Str {
   looped       | :list       | "looped over as a list"
   opened       | :record     | "used as a record"
   tested       | none        | "tested"
+  passed       | none        | "passed to a fragment"
 }
 
 // `is_guarded` says that the use is only reached once a test of the same value has passed.
-pub data Use { role: Role, span: Span, is_guarded: Bool }
+pub data Use { role: Role, span: Span, included_at: Span?, is_guarded: Bool }
 
 // Whether rendering would go wrong here if the value were absent.
 pub fn Use.needs_value(self) -> Bool { @role.kind is not none and not @is_guarded }
 
-pub fn Use.label(self) -> Label { Label { span: @span, note: @role.note } }
+pub fn Use.label(self) -> Label {
+  Label { span: @span, note: @role.note, included_at: @included_at }
+}
 
 pub data Conflict { earlier: Use, later: Use }
 
@@ -66,7 +69,7 @@ pub fn Usage.kind(self) -> Kind? {
 }
 
 pub fn Usage.is_optional(self) -> Bool {
-  claim result == every use in @uses { use.is_guarded or use.role is :tested }
+  claim result == every use in @uses { use.is_guarded or use.role is :tested | :passed }
 
   not @uses.any(use => use.needs_value())
 }

@@ -1,5 +1,5 @@
-import templateshape { parse }
-import ./helpers { summary }
+import templateshape { Problem, analyze, parse }
+import ./helpers { needed, summary }
 
 fn refusal(source: Str) -> Text {
   _ = parse(source) catch problem { return summary(problem, source) }
@@ -45,4 +45,64 @@ test "a fragment can't include itself" {
 test "including one fragment twice isn't a cycle" {
   expect refusal(`{{#fragment a}}{{> b}}{{> b}}{{/fragment}}{{#fragment b}}{{/fragment}}{{> b}}`)
     == "accepted"
+}
+
+test "a parameter stands for its argument at each include" {
+  address = `{{#fragment address(to)}}{{to.city}}{{shop}}{{/fragment}}`
+  expect needed(address) == `{}`
+  expect needed(
+    address + `{{> address(home)}}{{#each os as o}}{{> address(o.to)}}{{o.id}}{{/each}}`
+  ) == `{home: {city: text}, shop: text, os: [{to: {city: text}, id: text}]}`
+}
+
+test "a fragment doesn't see the variables around its include" {
+  expect needed(`{{#fragment f}}{{x}}{{/fragment}}{{#each xs as x}}{{> f}}{{x.a}}{{/each}}`)
+    == `{xs: [{a: text}], x: text}`
+}
+
+test "arguments are looked up before any parameter is bound" {
+  expect needed(`{{#fragment f(a, b)}}{{a}}{{b.c}}{{/fragment}}{{> f(b, a)}}`)
+    == `{b: text, a: {c: text}}`
+}
+
+test "a guard counts on either side of an include" {
+  expect needed(`{{#fragment f(x)}}{{x}}{{/fragment}}{{#if a}}{{> f(a)}}{{/if}}{{> f(b)}}`)
+    == `{a: text?, b: text}`
+  expect needed(`{{#fragment f(x)}}{{#if x}}{{a.b}}{{/if}}{{/fragment}}{{> f(a.b)}}`)
+    == `{a: {b: text?}}`
+  expect needed(`{{#fragment f}}{{a}}{{/fragment}}{{#if a}}{{> f}}{{/if}}{{> f}}`) == `{a: text}`
+}
+
+test "a conflict inside a fragment shows the include that leads to it" {
+  expect needed(
+    `{{#fragment f(x)}}{{> g(x)}}{{/fragment}}{{#fragment g(y)}}{{y}}{{/fragment}}{{> f(a)}}{{#each a as b}}{{/each}}`
+  )
+    == `a can't be both printed as text and looped over as a list: [y] printed as text via {{> f(a)}}, [a] looped over as a list`
+}
+
+// Each of the fragments f1 to fN includes the one before it `times` times.
+fn chain(length: Int, times: Int) -> Text {
+  var source = `{{#fragment f0}}{{a}}{{/fragment}}`
+  for i in 1..=length {
+    source += "\{\{#fragment f{i}}}" + "\{\{> f{i - 1}}}".repeat(times) + `{{/fragment}}`
+  }
+
+  source + "\{\{> f{length}}}"
+}
+
+test "fragments can't multiply without limit" {
+  expect needed(chain(10, 2)) == `{a: text}`
+  expect needed(chain(60, 2))
+    == `the included fragments add up to more than 1000000 bytes (max_included_bytes): [{{> f60}}]`
+}
+
+test "the caller can set that limit" {
+  source = `{{#fragment f}}ab{{/fragment}}{{> f}}{{> f}}`
+  _ = analyze(source, max_included_bytes: 60)
+  expect analyze(source, max_included_bytes: 59) fails Problem { kind: :too_large, .. }
+}
+
+test "includes count as nesting" {
+  expect needed(chain(63, 1)) == `{a: text}`
+  expect needed(chain(64, 1)) == `blocks and includes can't be nested more than 64 deep: [{{> f0}}]`
 }
