@@ -3,8 +3,10 @@
 pub module
 
 import scan
+import ./core/compare
 import ./core/fragments
 import ./core/infer
+import ./core/needs { Needs }
 import ./core/parser
 import ./core/problem
 import ./core/shape
@@ -33,7 +35,7 @@ pub type ProblemKind = problem.ProblemKind
 pub type Label = problem.Label
 
 // A template that has no mistakes of its own, and the shape of the data that it needs.
-pub type Template { pub readonly tree: List<Node>, pub readonly shape: Record }
+pub type Template { pub readonly tree: List<Node>, pub readonly shape: Record, needs: Needs }
 
 // Parses a template and works out its shape, or fails with one of its mistakes.
 //
@@ -42,7 +44,13 @@ pub type Template { pub readonly tree: List<Node>, pub readonly shape: Record }
 pub fn analyze(source: Str, max_included_bytes: Size = 1_000_000) -> Template fails Problem {
   nodes = parser.parse(source)
   needs = infer.needs_of(nodes, max_included_bytes)
-  Template { tree: nodes, shape: needs.shape() }
+  Template { tree: nodes, shape: needs.shape(), needs }
+}
+
+// Returns a problem for each path at which the template asks for more than is provided. Each points
+// at all the uses that cause it.
+pub fn Template.disagreements(self, provided: Record) -> List<Problem> {
+  compare.disagreements(@needs, provided)
 }
 
 // Returns the syntax tree alone, or fails with a mistake in the syntax or the fragments.

@@ -13,7 +13,7 @@ internal type Step = field(Text) | item
 
 internal type Slot {
   internal readonly usage: Usage = Usage.new(),
-  internal readonly children: Map<Step, SlotId> = Map(),
+  children: Map<Step, SlotId> = Map(),
   origin: (SlotId, Step)? = none,
   depth: Int = 0,
 }
@@ -64,28 +64,35 @@ internal fn Needs.path_of(self, id: SlotId) -> Text {
   }
 }
 
-pub fn Needs.shape(self) -> Record { @record_of(@slots[@root()]) }
-
-fn Needs.record_of(self, slot: Slot) -> Record {
-  var fields = Map<Text, Shape>()
-  for step, child in slot.children {
+// `id` has to be the root, or a slot that's used as a record.
+internal fn Needs.fields_of(self, id: SlotId) -> List<(Text, SlotId)> {
+  @slots[id].children.map((step, child) => {
     :field(name) = step else panic("a record is never looped over")
-    fields[name] = @shape_of(@slots[child])
-  }
+    (name, child)
+  })
+}
 
+// `id` has to be a slot that's used as a list.
+internal fn Needs.item_of(self, id: SlotId) -> SlotId {
+  @slots[id].children.get(:item) else panic("each loop adds its list's item")
+}
+
+pub fn Needs.shape(self) -> Record { @record_of(@root()) }
+
+fn Needs.record_of(self, id: SlotId) -> Record {
+  var fields = Map<Text, Shape>()
+  for (name, field) in @fields_of(id) { fields[name] = @shape_of(field) }
   Record { fields }
 }
 
-fn Needs.shape_of(self, slot: Slot) -> Shape {
-  shape: Shape = match slot.usage.kind() {
+fn Needs.shape_of(self, id: SlotId) -> Shape {
+  usage = @slots[id].usage
+  shape: Shape = match usage.kind() {
     none => :flag
     some(:text) => :text
-    some(:record) => :record(@record_of(slot))
-    some(:list) => {
-      item = slot.children.get(:item) else panic("each loop adds its list's item")
-      :list(@shape_of(@slots[item]))
-    }
+    some(:record) => :record(@record_of(id))
+    some(:list) => :list(@shape_of(@item_of(id)))
   }
 
-  if slot.usage.is_optional() { :optional(shape) } else { shape }
+  if usage.is_optional() { :optional(shape) } else { shape }
 }

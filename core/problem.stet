@@ -3,7 +3,17 @@
 import ./span { Span }
 import ./tree { max_nesting }
 
-pub type ProblemKind = syntax | too_deep | too_large | bad_fragment | conflict
+// The first five are mistakes in the template itself, and the rest are disagreements with the data.
+pub type ProblemKind =
+  | syntax
+  | too_deep
+  | too_large
+  | bad_fragment
+  | conflict
+  | missing
+  | wrong_kind
+  | may_be_absent
+  | never_provided
 
 // A place that a problem points at, and what the template does there. For a use inside a
 // fragment, `included_at` is the tag outside all fragments that leads to it.

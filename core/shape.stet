@@ -11,6 +11,10 @@ pub type Shape = flag | text | list(Shape) | record(Record) | optional(Shape)
 // Two records are equal whatever the order of their fields.
 pub data Record { fields: Map<Text, Shape> }
 
+internal fn Shape.when_present(self) -> read Shape {
+  if self is :optional(inner) { inner.when_present() } else { self }
+}
+
 // Reads the notation that a Record prints as, such as "{name: text, tags: [text], is_new: flag?}".
 pub fn Record.parse(notation: Str) -> Record fails ParseError {
   var input = scan.new(notation)

@@ -1,0 +1,108 @@
+// Compares what a template needs with what its caller provides.
+
+import ./needs { Needs, SlotId }
+import ./problem { Problem, ProblemKind }
+import ./shape { Record, Shape }
+import ./usage { Kind, Usage, Use }
+
+// What's provided at one path. A flag has no kind.
+data Offer { kind: Kind?, is_optional: Bool }
+
+table Mismatch   | kind: ProblemKind {
+  missing        | :missing
+  never_provided | :never_provided
+  wrong_kind     | :wrong_kind
+  may_be_absent  | :may_be_absent
+}
+
+// Returns one problem for each path that disagrees, in the order that the template reaches them.
+pub fn disagreements(needs: Needs, provided: Record) -> List<Problem> {
+  var problems = List<Problem>()
+  compare_fields(needs, needs.root(), provided, edit problems)
+  problems.sort_by(problem => {
+    first = problem.labels[0]
+    ((first.included_at else first.span).start, first.span.start)
+  })
+
+  problems
+}
+
+fn compare_fields(needs: Needs, id: SlotId, provided: Record, edit problems: List<Problem>) {
+  for (name, field) in needs.fields_of(id) {
+    compare(needs, field, provided.fields.get(name), edit problems)
+  }
+}
+
+// Nothing is reported below a path that's missing or of the wrong kind, since it would only repeat.
+fn compare(needs: Needs, id: SlotId, provided: read Shape?, edit problems: List<Problem>) {
+  usage = needs.slots[id].usage
+  offer = provided.map(shape => offer_of(shape))
+  if mismatch(usage, offer) is some(found) {
+    problems.push(found.problem(needs.path_of(id), usage, offer))
+  }
+
+  shape = provided else return
+  match (usage.kind(), shape.when_present()) {
+    (some(:record), :record(record)) => compare_fields(needs, id, record, edit problems)
+    (some(:list), :list(item)) => compare(needs, needs.item_of(id), item, edit problems)
+    else => {}
+  }
+}
+
+fn offer_of(shape: Shape) -> Offer {
+  match shape {
+    :flag => Offer { kind: none, is_optional: false }
+    :text => Offer { kind: :text, is_optional: false }
+    :list(_) => Offer { kind: :list, is_optional: false }
+    :record(_) => Offer { kind: :record, is_optional: false }
+    :optional(inner) => Offer { ..offer_of(inner), is_optional: true }
+  }
+}
+
+fn mismatch(usage: Usage, provided: Offer?) -> Mismatch? {
+  // A path passes exactly when it's provided, and none of its uses could go wrong.
+  claim (result is none) == (provided is some(offer) and usage.uses.all(use => is_safe(use, offer)))
+
+  // The one mismatch that a caller may let through can't break a render.
+  claim if result == :never_provided {
+    provided is none and every use in usage.uses { survives_absence(use) }
+  }
+
+  offer = provided else return if usage.is_optional() { :never_provided } else { :missing }
+  if usage.kind() is some(kind) and kind != offer.kind { return :wrong_kind }
+  if offer.is_optional and not usage.is_optional() { :may_be_absent } else { none }
+}
+
+fn Mismatch.problem(self, take path: Text, usage: Usage, offer: Offer?) -> Problem {
+  message = match self {
+    :missing => "{path} isn't provided"
+    :never_provided => "{path} is never provided, so a test for it always fails"
+    :wrong_kind =>
+      "{path} is needed as {noun(usage.kind())}, but is provided as {noun(offer?.kind)}"
+    :may_be_absent => "{path} may be absent, but is used without a test for it"
+  }
+
+  labels = usage.uses.filter(use => @is_caused_by(use)).map(use => use.label())
+  Problem { kind: @kind, message, labels, path }
+}
+
+fn Mismatch.is_caused_by(self, use: Use) -> Bool {
+  match self {
+    :missing | :never_provided => true
+    :wrong_kind => use.role.kind is not none
+    :may_be_absent => use.needs_value()
+  }
+}
+
+fn noun(kind: Kind?) -> Str { kind?.noun else "a flag" }
+
+spec fn survives_absence(use: Use) -> Bool { use.is_guarded or use.role is :tested | :passed }
+
+spec fn is_safe(use: Use, offer: Offer) -> Bool {
+  (survives_absence(use) or not offer.is_optional) and match use.role {
+    :printed => offer.kind == :text
+    :looped => offer.kind == :list
+    :opened => offer.kind == :record
+    :tested | :passed => true
+  }
+}
