@@ -1,5 +1,6 @@
 // What a template's author is told, whether it's a mistake in the template or in the data it uses.
 
+import ./excerpt { underlined }
 import ./span { Span }
 import ./tree { max_nesting }
 
@@ -27,6 +28,18 @@ pub Problem is Shown {
   fn text(self) -> Text {
     "{@labels[0].span.line}:{@labels[0].span.column}: {@message}"
   }
+}
+
+// Returns the message, and then each label under its line. `source` has to be the text of the
+// template that has this problem.
+pub fn Problem.explain(self, source: Str) -> Text {
+  var lines: List<Text> = [@message]
+  for label in @labels {
+    lines.push(underlined(source, label.span, label.note))
+    if label.included_at is some(tag) { lines.push(underlined(source, tag, "included here")) }
+  }
+
+  lines.join("\n")
 }
 
 internal fn at(span: Span, kind: ProblemKind, take message: Text) -> Problem {

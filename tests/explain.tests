@@ -1,0 +1,43 @@
+import templateshape { analyze }
+
+fn explained(source: Str) -> List<Text> {
+  _ = analyze(source) catch problem {
+    return problem.explain(source).lines().map(line => copy line)
+  }
+
+  []
+}
+
+test "a conflict is shown with both of its lines" {
+  source = `Tags: {{order.tags}}.` + "\r\n" + `{{#each order.tags as tag}}` + "\r\n" + `{{/each}}`
+  expect explained(source) == [
+    "order.tags can't be both printed as text and looped over as a list",
+    `  1:9 | Tags: {{order.tags}}.`,
+    "      |         ^^^^^^^^^^ printed as text",
+    `  2:9 | {{#each order.tags as tag}}`,
+    "      |         ^^^^^^^^^^ looped over as a list",
+  ]
+}
+
+test "a use in a fragment is followed by its include" {
+  expect explained(`{{a.b}}{{#fragment f(x)}}{{x}}{{/fragment}}` + "\n" + `{{> f(a)}}`)[3..] == [
+    `  1:28 | {{a.b}}{{#fragment f(x)}}{{x}}{{/fragment}}`,
+    "       |                            ^ printed as text",
+    `  2:1 | {{> f(a)}}`,
+    "      | ^^^^^^^^^^ included here",
+  ]
+}
+
+test "the underline allows for wide characters, and control characters aren't shown" {
+  expect explained("日本\t\u{1b}" + `{{?}}`)[1..]
+    == ["  1:7 | 日本 \u{fffd}" + `{{?}}`, "      |         ^"]
+}
+
+test "only the first line of a span is shown" {
+  expect explained(`{{#if` + "\r\n" + `a}} b`)[1..] == [`  1:1 | {{#if`, "      | ^^^^^"]
+}
+
+test "a long line is cut on both sides" {
+  expect explained("é".repeat(100) + `{{?}}` + "é".repeat(100))[1]
+    == "  1:103 | …" + "é".repeat(39) + `{{?}}` + "é".repeat(38) + "…"
+}
