@@ -1,0 +1,121 @@
+// Generated tests of what's kept of a template's text, and of where its problems point.
+
+import templateshape { Node, Problem, Record, Span, analyze, parse }
+
+table Scrap      | text: Str {
+  space          | " "
+  tab            | "\t"
+  line_end       | "\r\n"
+  form_feed      | "\u{c}"
+  no_break_space | "\u{a0}"
+  letter         | "é"
+  brace          | "\{-"
+  braces         | "}}"
+  tilde          | "~"
+}
+
+// Some text, and the marks on the tag that follows it.
+data Stretch { scraps: List<Scrap>, trims_before: Bool, trims_after: Bool }
+
+fn literals(nodes: [Node]) -> List<Text> {
+  nodes.flat_map(node => match node {
+    :literal(literal) => [literal.text]
+    :each(each) => literals(each.body) + literals(each.otherwise)
+    :choice(choice) =>
+      choice.branches.flat_map(branch => literals(branch.body)) + literals(choice.otherwise)
+    :fragment(fragment) => literals(fragment.body)
+    :variable(_) | :comment(_) | :include(_) => []
+  })
+}
+
+const tags = [
+  "a", "#if a", "!b", "else if c", "#each d as e", "> f", "else", "/each", "else", "/if",
+  "#fragment f", "!-- }} --", "/fragment",
+]
+
+const blank = ascii_set(" \t\r\n")
+
+test "text is kept exactly, apart from trimming, around every kind of tag" (
+  stretches: [Stretch; 13],
+  ending: List<Scrap>,
+) {
+  var source = "", expected = List<Text>(), is_trimmed = false
+  for i, stretch in stretches {
+    text = stretch.scraps.map(scrap => scrap.text).join("")
+    source += text + `{{` + mark(stretch.trims_before) + tags[i] + mark(stretch.trims_after) + "}}"
+    expected.push(trimmed(text, is_trimmed, stretch.trims_before))
+    is_trimmed = stretch.trims_after
+  }
+
+  last = ending.map(scrap => scrap.text).join("")
+  expected.push(trimmed(last, is_trimmed, false))
+  expect literals(parse(source + last)) == expected.filter(text => not text.is_empty())
+}
+
+fn mark(is_wanted: Bool) -> Str {
+  if is_wanted { "~" } else { "" }
+}
+
+fn trimmed(text: Str, at_start: Bool, at_end: Bool) -> Text {
+  rest = if at_start { text.trim_start_chars(blank) } else { text }
+  if at_end { rest.trim_end_chars(blank) } else { rest }
+}
+
+const pieces = [
+  `{{`,
+  "}}",
+  "~",
+  "!",
+  "--",
+  "#",
+  "/",
+  ">",
+  "(",
+  ")",
+  ",",
+  ".",
+  `"`,
+  " ",
+  "\n",
+  "é",
+  "a",
+  "each ",
+  "if ",
+  "else",
+  " as ",
+  "not ",
+  " or ",
+  "fragment ",
+  `{{a}}`,
+  `{{a.b}}`,
+  `{{#if a}}`,
+  `{{/if}}`,
+  `{{#each a as b}}`,
+  `{{/each}}`,
+  `{{else}}`,
+  `{{> a}}`,
+  `{{#fragment a}}`,
+  `{{/fragment}}`,
+]
+
+fn is_placed(span: Span, source: Str) -> Bool {
+  lines = source[..span.start].split('\n').list()
+  span.start < span.end
+    and source.slice(span.start, span.end) is not none
+    and span.line == lines.size
+    and span.column == lines[lines.size - 1].char_count() + 1
+}
+
+test "whatever is typed, each problem has a true place and can be explained" (
+  picks: List<u8>,
+  is_in_tag: Bool,
+) {
+  typed = picks.map(pick => pieces[Int(pick) % pieces.size]).join("")
+  source = if is_in_tag { "é\n\{\{{typed}}}" } else { typed }
+  provided = Record.parse(`{a: text?}`)
+  problems: List<Problem> = analyze(source).disagreements(provided) catch problem { [problem] }
+  for problem in problems {
+    expect problem.labels.all(label => is_placed(label.span, source))
+    expect problem.explain(source).starts_with(problem.message)
+  }
+}
