@@ -1,24 +1,33 @@
 // Works out which values a condition guards.
 
-import ./tree { Condition }
+import ./needs { SlotId }
 
-// A path's names, without its place in the source.
-pub type Names = List<Text>
+// One value at the time of rendering. Two nested loops over a list share its item's slot, but a
+// test of one's item says nothing about the other's. So `origin` numbers the loop whose item the
+// value is a part of, and is 0 outside any item.
+internal data Value { slot: SlotId, origin: Int }
 
-// Returns paths whose tests must have passed for the condition to come out as `outcome`.
-pub fn passed_tests(condition: Condition, outcome: Bool) -> Set<Names> {
-  // Whatever the data, a path is never taken as guarded when its test would fail.
-  claim every passing: Set<Names> {
-    if holds(condition, passing) == outcome {
-      every names in result { passing.has(names) }
+// A condition with its paths looked up, since two paths may stand for one value.
+internal type Formula =
+  | test_of(Value)
+  | negated(Formula)
+  | all_of(List<Formula>)
+  | any_of(List<Formula>)
+
+// Returns values whose tests must have passed for the formula to come out as `outcome`.
+internal fn passed_tests(formula: Formula, outcome: Bool) -> Set<Value> {
+  // Whatever the data, a value is never taken as guarded when its test would fail.
+  claim every passing: Set<Value> {
+    if holds(formula, passing) == outcome {
+      every value in result { passing.has(value) }
     }
   }
 
-  // A plain test does guard its path.
-  claim if condition is :test_of(path) and outcome { result.has(path.names) }
+  // A plain test does guard its value.
+  claim if formula is :test_of(value) and outcome { result.has(value) }
 
-  match condition {
-    :test_of(path) => if outcome { Set.of([path.names]) } else { Set() }
+  match formula {
+    :test_of(value) => if outcome { Set.of([value]) } else { Set() }
     :negated(inner) => passed_tests(inner, not outcome)
     :all_of(operands) => if outcome {
       given_all(operands, true)
@@ -34,27 +43,27 @@ pub fn passed_tests(condition: Condition, outcome: Bool) -> Set<Names> {
 }
 
 // Every operand came out as `outcome`, so each adds what it shows.
-fn given_all(operands: [Condition], outcome: Bool) -> Set<Names> {
-  claim every passing: Set<Names> {
+fn given_all(operands: [Formula], outcome: Bool) -> Set<Value> {
+  claim every passing: Set<Value> {
     if operands.all(operand => holds(operand, passing) == outcome) {
-      every names in result { passing.has(names) }
+      every value in result { passing.has(value) }
     }
   }
 
-  var passed = Set<Names>()
+  var passed = Set<Value>()
   for operand in operands { passed.add_all(passed_tests(operand, outcome)) }
   passed
 }
 
 // Some operand came out as `outcome`, but it could be any, so only what they all show is known.
-fn given_one(operands: [Condition], outcome: Bool) -> Set<Names> {
-  claim every passing: Set<Names> {
+fn given_one(operands: [Formula], outcome: Bool) -> Set<Value> {
+  claim every passing: Set<Value> {
     if operands.any(operand => holds(operand, passing) == outcome) {
-      every names in result { passing.has(names) }
+      every value in result { passing.has(value) }
     }
   }
 
-  var passed = Set<Names>()
+  var passed = Set<Value>()
   for i, operand in operands {
     shown = passed_tests(operand, outcome)
     passed = if i == 0 { shown } else { passed.intersection(shown) }
@@ -63,10 +72,10 @@ fn given_one(operands: [Condition], outcome: Bool) -> Set<Names> {
   passed
 }
 
-// What a condition means, for data in which just the paths in `passing` pass their tests.
-spec fn holds(condition: Condition, passing: Set<Names>) -> Bool {
-  match condition {
-    :test_of(path) => passing.has(path.names)
+// What a formula means, for data in which just the values in `passing` pass their tests.
+spec fn holds(formula: Formula, passing: Set<Value>) -> Bool {
+  match formula {
+    :test_of(value) => passing.has(value)
     :negated(inner) => not holds(inner, passing)
     :all_of(operands) => operands.all(operand => holds(operand, passing))
     :any_of(operands) => operands.any(operand => holds(operand, passing))

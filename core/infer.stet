@@ -1,17 +1,12 @@
 // Walks a tree, and records each use of a path against the data that it stands for.
 
 import ./fragments { Fragments }
-import ./guards { Names }
-import ./needs { Needs, SlotId }
+import ./guards { Formula, Value }
+import ./needs { Needs }
 import ./problem { Problem }
 import ./span { Span }
 import ./tree { Choice, Condition, DataPath, Include, Loop, Node, max_nesting }
 import ./usage { Role, Use }
-
-// One value at the time of rendering. Two nested loops over a list share its item's slot, but a
-// test of one's item says nothing about the other's. So `origin` numbers the loop whose item the
-// value is a part of, and is 0 outside any item.
-data Value { slot: SlotId, origin: Int }
 
 type Walker {
   fragments: read Fragments,
@@ -92,44 +87,46 @@ fn Walker.walk_loop(edit self, each: Loop) fails Problem {
 fn Walker.walk_choice(edit self, choice: Choice) fails Problem {
   outside = @guard_order.size
   for branch in choice.branches {
-    @walk_condition(branch.condition)
+    formula = @walk_condition(branch.condition)
 
     before_branch = @guard_order.size
-    @assume(branch.condition, true)
+    @assume(formula, true)
     @walk_inside(branch.tag, branch.body)
     @drop_guards(before_branch)
 
-    @assume(branch.condition, false)
+    @assume(formula, false)
   }
 
   @walk_inside(choice.branches[0].tag, choice.otherwise)
   @drop_guards(outside)
 }
 
-fn Walker.walk_condition(edit self, condition: Condition) fails Problem {
+fn Walker.walk_condition(edit self, condition: Condition) -> Formula fails Problem {
   match condition {
-    :test_of(path) => _ = @use_path(path, :tested)
-    :negated(inner) => @walk_condition(inner)
-    :all_of(operands) => @walk_operands(operands, true)
-    :any_of(operands) => @walk_operands(operands, false)
+    :test_of(path) => :test_of(@use_path(path, :tested))
+    :negated(inner) => :negated(@walk_condition(inner))
+    :all_of(operands) => :all_of(@walk_operands(operands, true))
+    :any_of(operands) => :any_of(@walk_operands(operands, false))
   }
 }
 
 // An operand is only evaluated if all those before it came out as `continues_on`.
-fn Walker.walk_operands(edit self, operands: [Condition], continues_on: Bool) fails Problem {
+fn Walker.walk_operands(edit self, operands: [Condition], continues_on: Bool) -> List<Formula>
+    fails Problem {
   outside = @guard_order.size
+  var formulas = List<Formula>()
   for operand in operands {
-    @walk_condition(operand)
-    @assume(operand, continues_on)
+    formula = @walk_condition(operand)
+    @assume(formula, continues_on)
+    formulas.push(formula)
   }
 
   @drop_guards(outside)
+  formulas
 }
 
-// Adds the guards that follow from the outcome of a condition that has just been walked.
-fn Walker.assume(edit self, condition: Condition, outcome: Bool) {
-  for names in guards.passed_tests(condition, outcome) {
-    value = @find_value(names) else panic("walking a condition adds the slots of its paths")
+fn Walker.assume(edit self, formula: Formula, outcome: Bool) {
+  for value in guards.passed_tests(formula, outcome) {
     if not @guarded.has(value) {
       @guarded.add(value)
       @guard_order.push(value)
@@ -139,13 +136,6 @@ fn Walker.assume(edit self, condition: Condition, outcome: Bool) {
 
 fn Walker.drop_guards(edit self, kept: Size) {
   for value in @guard_order.split_off(kept) { _ = @guarded.swap_remove(value) }
-}
-
-fn Walker.find_value(self, names: Names) -> Value? {
-  var value = @variables.get(names[0])
-    else Value { slot: try @needs.find_field(@needs.root(), names[0]), origin: 0 }
-  for name in names[1..] { value.slot = try @needs.find_field(value.slot, name) }
-  value
 }
 
 // Records a use of the path, and of each record on the way to it.

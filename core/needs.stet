@@ -25,10 +25,6 @@ internal fn Needs.new() -> Needs { Needs { slots: [Slot {}] } }
 // The record that the caller passes to the template. It has no uses of its own.
 internal fn Needs.root(self) -> SlotId { SlotId.at(@slots, 0) }
 
-internal fn Needs.find_field(self, parent: SlotId, name: Str) -> SlotId? {
-  @slots[parent].children.get(:field(name))
-}
-
 // Finds a slot's child, or adds it. `span` is the place in the template that leads to it.
 internal fn Needs.child(edit self, parent: SlotId, step: Step, span: Span) -> SlotId fails Problem {
   if @slots[parent].children.get(step) is some(child) { return child }

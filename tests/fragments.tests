@@ -73,6 +73,11 @@ test "a guard counts on either side of an include" {
   expect needed(`{{#fragment f}}{{a}}{{/fragment}}{{#if a}}{{> f}}{{/if}}{{> f}}`) == `{a: text}`
 }
 
+test "two names for one value guard it on both sides of an or" {
+  expect needed(`{{#fragment f(x)}}{{#if x or a}}{{a}}{{/if}}{{/fragment}}{{> f(a)}}`)
+    == `{a: text?}`
+}
+
 test "a conflict inside a fragment shows the include that leads to it" {
   expect needed(
     `{{#fragment f(x)}}{{> g(x)}}{{/fragment}}{{#fragment g(y)}}{{y}}{{/fragment}}{{> f(a)}}{{#each a as b}}{{/each}}`
