@@ -20,6 +20,10 @@ pub type ProblemKind =
 // fragment, `included_at` is the tag outside all fragments that leads to it.
 pub data Label { span: Span, note: Text = "", included_at: Span? = none }
 
+pub fn Label.is_within(self, source: Str) -> Bool {
+  @span.is_within(source) and (@included_at.map(tag => tag.is_within(source)) else true)
+}
+
 // `path` names the data that it's about, if any, as in "orders[].total".
 pub data Problem { kind: ProblemKind, message: Text, labels: List<Label>, path: Text? = none }
   where labels.size > 0
@@ -33,6 +37,8 @@ pub Problem is Shown {
 // Returns the message, and then each label under its line. `source` has to be the text of the
 // template that has this problem.
 pub fn Problem.explain(self, source: Str) -> Text {
+  require @labels.all(label => label.is_within(source))
+
   var lines: List<Text> = [@message]
   for label in @labels {
     lines.push(underlined(source, label.span, label.note))

@@ -2,6 +2,8 @@
 // starts, counting from 1. Lines end at LF, and columns count characters.
 pub data Span { start: Size, end: Size, line: Int, column: Int } where start <= end
 
+pub fn Span.is_within(self, source: Str) -> Bool { source.slice(@start, @end) is not none }
+
 // Makes spans in the order of the source. It only moves forward, so that a template that's one long
 // line costs no more than any other.
 pub type Locator { source: [u8], at: Size = 0, line: Int = 1, column: Int = 1 }
