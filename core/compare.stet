@@ -27,6 +27,7 @@ pub fn disagreements(needs: Needs, provided: Record) -> List<Problem> {
   problems
 }
 
+// allow(may-not-terminate): it goes down the slots, whose depth max_nesting limits.
 fn compare_fields(needs: Needs, id: SlotId, provided: Record, edit problems: List<Problem>) {
   for (name, field) in needs.fields_of(id) {
     compare(needs, field, provided.fields.get(name), edit problems)

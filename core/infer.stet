@@ -28,6 +28,7 @@ pub fn needs_of(nodes: [Node], max_included_bytes: Size) -> Needs fails Problem 
   take walker.needs
 }
 
+// allow(may-not-terminate): each cycle passes walk_inside, which stops at max_nesting.
 fn Walker.walk(edit self, nodes: [Node]) fails Problem {
   for node in nodes {
     match node {

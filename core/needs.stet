@@ -52,6 +52,7 @@ fn conflict_problem(path: Str, conflict: Conflict) -> Problem {
 }
 
 // Spells a path from the root, such as "orders[].total".
+// allow(may-not-terminate): it goes up the slots, whose depth max_nesting limits.
 internal fn Needs.path_of(self, id: SlotId) -> Text {
   (parent, step) = @slots[id].origin else return ""
   match step {
@@ -75,6 +76,7 @@ internal fn Needs.item_of(self, id: SlotId) -> SlotId {
 
 pub fn Needs.shape(self) -> Record { @record_of(@root()) }
 
+// allow(may-not-terminate): it goes down the slots, whose depth max_nesting limits.
 fn Needs.record_of(self, id: SlotId) -> Record {
   var fields = Map<Text, Shape>()
   for (name, field) in @fields_of(id) { fields[name] = @shape_of(field) }

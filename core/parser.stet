@@ -32,6 +32,7 @@ pub fn parse(source: Str) -> List<Node> fails Problem {
 }
 
 // Reads up to the next divider at this depth and returns it, or reads to the end of the source.
+// allow(may-not-terminate): each cycle passes section, which stops at max_nesting.
 fn Parser.read_nodes(edit self, edit nodes: List<Node>, depth: Int) -> (Divider, Span)?
     fails Problem {
   loop {

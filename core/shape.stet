@@ -24,6 +24,7 @@ pub fn Record.parse(notation: Str) -> Record fails ParseError {
   record
 }
 
+// allow(may-not-terminate): each cycle passes read_shape, which stops at max_nesting.
 fn read_fields(edit input: Scanner, depth: Int) -> Record fails ParseError {
   var fields = Map<Text, Shape>()
   while not input.eat_token("}") {
@@ -62,6 +63,7 @@ fn read_shape(edit input: Scanner, depth: Int) -> Shape fails ParseError {
   if input.eat_token("?") { :optional(shape) } else { shape }
 }
 
+// allow(may-not-terminate): it only goes down into the value that it prints.
 pub Record is Shown {
   fn text(self) -> Text {
     fields = @fields.map((name, shape) => "{name}: {shape}")

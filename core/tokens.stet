@@ -108,6 +108,7 @@ fn TagReader.has_another_item(edit self, items_read: Size) -> Bool {
 }
 
 // "not" binds tightest, then "and", and then "or".
+// allow(may-not-terminate): each cycle passes operand, which stops at max_nesting.
 fn TagReader.condition(edit self, depth: Int) -> Condition fails Problem {
   var operands: List<Condition> = [@conjunction(depth)]
   while @eat_keyword("or") { operands.push(@conjunction(depth)) }
