@@ -51,7 +51,13 @@ fn given_all(operands: [Formula], outcome: Bool) -> Set<Value> {
   }
 
   var passed = Set<Value>()
-  for operand in operands { passed.add_all(passed_tests(operand, outcome)) }
+  for operand in operands {
+    // Keeping the larger set saves copying a wide condition at each level of its parentheses.
+    var shown = passed_tests(operand, outcome)
+    if shown.size > passed.size { swap(edit shown, edit passed) }
+    passed.add_all(shown)
+  }
+
   passed
 }
 

@@ -1,0 +1,82 @@
+// Runs templates of about a megabyte, each built to strain one part of the package. Work that grew
+// with the square of their size would take minutes.
+
+import templateshape { Record, analyze }
+
+const time_limit = 20s
+
+data Unexpected { name: Text, outcome: Text, took: Duration }
+
+fn tag(inside: Str) -> Text { "\{\{{inside}}}" }
+
+fn names(count: Int) -> List<Text> { List.filled_by(count, i => "n{i}") }
+
+// Analyzes, compares and explains, and returns the kind of the mistake or the count of
+// disagreements.
+fn outcome_of(source: Str) -> Text {
+  template = analyze(source) catch mistake {
+    _ = mistake.explain(source)
+    return mistake.kind.name
+  }
+
+  problems = template.disagreements(Record { fields: Map() })
+  for problem in problems { _ = problem.explain(source) }
+  "{problems.size}"
+}
+
+fn run(name: Str, source: Str, expected: Str) {
+  started = Clock.monotonic()
+  outcome = outcome_of(source)
+  took = Clock.monotonic() - started
+  Console.print("{name}: {source.size} bytes, {took.ms()} ms")
+  if outcome != expected or took > time_limit { fail Unexpected { name, outcome, took } }
+}
+
+// Each fragment includes the one before it twice, with different data.
+fn doubling_fragments(count: Int) -> Text {
+  var source = `{{#fragment f0(x)}}{{x}}{{/fragment}}`
+  for i in 1..=count {
+    includes = tag("> f{i - 1}(x.a)") + tag("> f{i - 1}(x.b)")
+    source += tag("#fragment f{i}(x)") + includes + tag("/fragment")
+  }
+
+  source + tag("> f{count}(x)")
+}
+
+fn fragment_ring(count: Int) -> Text {
+  List
+    .filled_by(count, i => tag("#fragment f{i}") + tag("> f{(i + 1) % count}") + tag("/fragment"))
+    .join("")
+}
+
+fn main() {
+  many = names(100_000)
+  run("one path on one line", tag("a").repeat(200_000), "1")
+  run("many paths", many.map(name => tag(name)).join(""), "100000")
+  run("deep paths", names(8000).map(name => tag(name + ".a".repeat(63))).join(""), "8000")
+  run(
+    "a long else-if chain",
+    tag("#if a") + names(50_000).map(name => tag("else if not {name}")).join("") + tag("/if"),
+    "50001",
+  )
+
+  wide = many.join(" and ")
+  nested = "(a and ".repeat(63) + wide + ")".repeat(63)
+  run("a wide condition in deep parentheses", tag("#if {nested}") + tag("/if"), "100001")
+  run(
+    "a wide condition or many others",
+    tag("#if {wide}{" or a".repeat(50_000)}") + tag("/if"),
+    "100001",
+  )
+
+  list = names(60_000).join(",")
+  run(
+    "many parameters",
+    tag("#fragment f({list})") + tag("/fragment") + tag("> f({list})"),
+    "60000",
+  )
+  run("fragments that double", doubling_fragments(60), "too_large")
+  run("a ring of fragments", fragment_ring(25_000), "bad_fragment")
+  run("unclosed blocks", tag("#if a").repeat(100_000), "too_deep")
+  run("an unclosed comment", `{{!-- ` + "}".repeat(1_000_000), "syntax")
+}
