@@ -19,3 +19,18 @@
 5. If I'm told of no disagreement, my template finds all that it needs in the data that's provided.
 6. Every problem points at the place in my template that causes it.
 7. Nothing that a customer types crashes or hangs the program that checks it.
+
+## Other rules
+- A template with several mistakes of its own is told of one at a time. Disagreements come all at
+  once, in the template's order, and none is reported below a path that's missing or of the wrong kind.
+- A name has ASCII letters, digits, `_` and `-`, and begins with a letter or `_`. The words `and`, `as`,
+  `else`, `not` and `or` can only be names after a dot.
+- A loop variable or a parameter hides a field or an outer variable of the same name. A loop's `else`
+  part doesn't see its variable, and isn't a test for its list.
+- A list whose items are never used needs `[flag?]`, which any list satisfies.
+- Passing a value to a fragment doesn't make it required. What the fragment does with it decides that.
+- A fragment that's never included adds nothing to the shape, so it can't have a conflict.
+- Every branch counts toward the shape, even one that could never be taken.
+- A `{{! … }}` comment with `{{` in it is refused, since it would swallow a tag or leak its own end.
+- A backslash escapes nothing, `{{{a}}}` is refused, and a tag alone on a line leaves its line end.
+- Lines end at LF, and columns count characters from 1.
