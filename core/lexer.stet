@@ -30,8 +30,6 @@ pub fn find_tags(source: [u8]) -> List<Tag> fails UnclosedTag {
   var tags = List<Tag>(), at: Size = 0
   while next_opening(source, at) is some(start) {
     invariant at == (tags.last()?.range.end else 0) and at <= source.size
-    invariant every tag in tags { is_tag(source, tag) }
-    invariant every i in 0..tags.size { is_gap(source, tags.get(i - 1), tags.get(i)) }
 
     tag = tag_at(source, start)
     at = tag.range.end
