@@ -1,13 +1,25 @@
 // A slow, plain version of the inference. It spells each value out as text, such as "l[3].t" for
 // the field t of the item of the third loop, and passes its guards down as a list.
 
-import templateshape { Condition, DataPath, Node, Record, Shape, analyze, parse }
+import templateshape { Condition, DataPath, Node, Record, Shape, Span, analyze, parse }
 import ./samples { sample_template }
 
 // `kind` is "flag" for a use that accepts anything.
 data Use { path: Text, kind: Text, is_safe: Bool, start: Int }
-data Scope { variables: Map<Text, Text> = Map(), guards: List<Text> = [] }
-type Model { tree: List<Node>, uses: List<Use> = [], loops: Int = 0 }
+
+data Scope {
+  variables: Map<Text, Text> = Map(),
+  guards: List<Text> = [],
+  includes: List<Span> = [],
+}
+
+type Model {
+  tree: List<Node>,
+  uses: List<Use> = [],
+  loops: Int = 0,
+  most_operands: Int = 0,
+  most_includes: Int = 0,
+}
 
 fn Scope.value(self, names: [Text]) -> Text {
   ([@variables.get(names[0]) else ".{names[0]}"] + names[1..]).join(".")
@@ -50,6 +62,7 @@ fn Model.test(edit self, condition: Condition, outer: Scope) {
     :test_of(path) => @note(path, "flag", outer)
     :negated(inner) => @test(inner, outer)
     :all_of(operands) | :any_of(operands) => {
+      @most_operands = max(@most_operands, operands.size)
       var scope = copy outer
       for operand in operands {
         @test(operand, scope)
@@ -83,6 +96,8 @@ fn Model.walk(edit self, nodes: [Node], scope: Scope) {
       }
       :include(include) => for definition in copy @tree {
         if definition is :fragment(fragment) and fragment.name == include.name {
+          inner.includes.push(include.tag)
+          @most_includes = max(@most_includes, inner.includes.size)
           inner.variables = Map()
           for i, argument in include.arguments {
             @note(argument, "flag", scope)
@@ -147,4 +162,17 @@ test "the shape and the conflicts are those of the plain model" (seed: u64) {
   }
 
   expect template.shape == model.record("")
+}
+
+test "the samples have wide conditions, and fragments that are reached through others" {
+  var wide = 0, nested = 0
+  for seed in 0..200 {
+    tree = parse(sample_template(u64(seed)))
+    var model = Model { tree }
+    model.walk(tree, Scope {})
+    if model.most_operands >= 4 { wide += 1 }
+    if model.most_includes >= 3 { nested += 1 }
+  }
+
+  expect wide >= 50 and nested >= 20
 }

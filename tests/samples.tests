@@ -3,14 +3,35 @@
 import random { Rng }
 
 // By habit t is printed, l is looped over, and r, x and y are records. Now and then a template
-// breaks the habit, and so may have a conflict.
-type Writer { rng: Rng, recent: List<Text> = [], may_include: Bool = false }
+// breaks the habit, and so may have a conflict. `fragments` has the parameters of f0, f1 and so on.
+type Writer { rng: Rng, recent: List<Text> = [], fragments: List<List<Text>> = [] }
 
+// It has up to four fragments. Each may include those that were made before it, wherever they stand
+// in the source.
 pub fn sample_template(seed: u64) -> Text {
   var writer = Writer { rng: random.new(seed) }
-  fragment = `{{#fragment f(x, t)}}` + writer.nodes(1) + `{{/fragment}}`
-  writer.may_include = true
-  writer.nodes(4) + fragment
+  var parts = List.filled_by(writer.rng.below(5), _ => writer.fragment())
+  parts.push(writer.nodes(4))
+  writer.rng.shuffle(edit parts)
+  parts.join("")
+}
+
+fn Writer.fragment(edit self) -> Text {
+  var parameters: List<Text> = ["x", "y", "t", "l"]
+  @rng.shuffle(edit parameters)
+  parameters.truncate(@rng.below(4))
+
+  opening = tag("#fragment f{@fragments.size}({parameters.join(", ")})")
+  body = @nodes(1)
+  @fragments.push(parameters)
+  opening + body + tag("/fragment")
+}
+
+fn Writer.include(edit self) -> Text {
+  number = @rng.below(@fragments.size)
+  parameters = copy @fragments[number]
+  arguments = parameters.map(name => if name is "x" | "y" { @record() } else { @path(name) })
+  tag("> f{number}({arguments.join(", ")})")
 }
 
 fn Writer.pick(edit self, choices: [Str]) -> Text { choices[@rng.below(choices.size)] }
@@ -18,7 +39,7 @@ fn Writer.pick(edit self, choices: [Str]) -> Text { choices[@rng.below(choices.s
 fn Writer.record(edit self) -> Text { @pick(["x", "y", "r", "x", "y", "x.r"]) }
 
 fn Writer.path(edit self, last: Str) -> Text {
-  if @rng.below(40) == 0 { return @record() }
+  if @rng.below(100) == 0 { return @record() }
 
   // Going back to a path makes it likely that a use meets its test.
   earlier = @recent.last_items(4).filter(path => path.ends_with(last))
@@ -33,9 +54,15 @@ fn Writer.condition(edit self, depth: Int) -> Text {
   match if depth == 0 { 0 } else { @rng.below(6) } {
     0 | 1 | 2 => if @rng.below(4) == 0 { @record() } else { @path(@pick(["t", "t", "l"])) }
     3 => "not {@condition(depth - 1)}"
-    4 => "({@condition(depth - 1)} and {@condition(depth - 1)})"
-    else => "({@condition(depth - 1)} or {@condition(depth - 1)})"
+    4 => @operands(" and ", depth - 1)
+    else => @operands(" or ", depth - 1)
   }
+}
+
+// Now and then the parentheses are left out, so that "and" and "or" mix.
+fn Writer.operands(edit self, operator: Str, depth: Int) -> Text {
+  joined = List.filled_by(2 + @rng.below(3), _ => @condition(depth)).join(operator)
+  if @rng.below(4) == 0 { joined } else { "({joined})" }
 }
 
 fn Writer.nodes(edit self, depth: Int) -> Text {
@@ -46,7 +73,7 @@ fn Writer.nodes(edit self, depth: Int) -> Text {
 
 fn Writer.node(edit self, depth: Int) -> Text {
   match @rng.below(if depth == 0 { 2 } else { 7 }) {
-    0 if @may_include => tag("> f({@record()}, {@path("t")})")
+    0 if not @fragments.is_empty() => @include()
     0 | 1 => tag(@path("t"))
     2 | 3 => {
       opening = tag("#each {@path("l")} as {@pick(["x", "y"])}")
@@ -54,7 +81,7 @@ fn Writer.node(edit self, depth: Int) -> Text {
     }
     else => {
       var source = tag("#if {@condition(2)}") + @nodes(depth - 1)
-      if @rng.below(4) == 0 { source += tag("else if {@condition(2)}") + @nodes(depth - 1) }
+      while @rng.below(4) == 0 { source += tag("else if {@condition(2)}") + @nodes(depth - 1) }
       source + @otherwise(depth - 1) + tag("/if")
     }
   }
