@@ -15,37 +15,39 @@ table Mismatch   | kind: ProblemKind {
   may_be_absent  | :may_be_absent
 }
 
+// A problem, and the number of the first use that causes it.
+data Finding { problem: Problem, first_use: Int }
+
 // Returns one problem for each path that disagrees, in the order that the template reaches them.
 pub fn disagreements(needs: Needs, provided: Record) -> List<Problem> {
-  var problems = List<Problem>()
-  compare_fields(needs, needs.root(), provided, edit problems)
-  problems.sort_by(problem => {
-    first = problem.labels[0]
-    ((first.included_at else first.span).start, first.span.start)
-  })
+  var findings = List<Finding>()
+  compare_fields(needs, needs.root(), provided, edit findings)
+  findings.sort_by(finding => finding.first_use)
 
+  var problems = List<Problem>()
+  for finding in take findings { problems.push(take finding.problem) }
   problems
 }
 
 // allow(may-not-terminate): it goes down the slots, whose depth max_nesting limits.
-fn compare_fields(needs: Needs, id: SlotId, provided: Record, edit problems: List<Problem>) {
+fn compare_fields(needs: Needs, id: SlotId, provided: Record, edit findings: List<Finding>) {
   for (name, field) in needs.fields_of(id) {
-    compare(needs, field, provided.fields.get(name), edit problems)
+    compare(needs, field, provided.fields.get(name), edit findings)
   }
 }
 
 // Nothing is reported below a path that's missing or of the wrong kind, since it would only repeat.
-fn compare(needs: Needs, id: SlotId, provided: read Shape?, edit problems: List<Problem>) {
+fn compare(needs: Needs, id: SlotId, provided: read Shape?, edit findings: List<Finding>) {
   usage = needs.slots[id].usage
   offer = provided.map(shape => offer_of(shape))
   if mismatch(usage, offer) is some(found) {
-    problems.push(found.problem(needs.path_of(id), usage, offer))
+    findings.push(found.finding(needs.path_of(id), usage, offer))
   }
 
   shape = provided else return
   match (usage.kind(), shape.when_present()) {
-    (some(:record), :record(record)) => compare_fields(needs, id, record, edit problems)
-    (some(:list), :list(item)) => compare(needs, needs.item_of(id), item, edit problems)
+    (some(:record), :record(record)) => compare_fields(needs, id, record, edit findings)
+    (some(:list), :list(item)) => compare(needs, needs.item_of(id), item, edit findings)
     else => {}
   }
 }
@@ -74,7 +76,7 @@ fn mismatch(usage: Usage, provided: Offer?) -> Mismatch? {
   if offer.is_optional and not usage.is_optional() { :may_be_absent } else { none }
 }
 
-fn Mismatch.problem(self, take path: Text, usage: Usage, offer: Offer?) -> Problem {
+fn Mismatch.finding(self, take path: Text, usage: Usage, offer: Offer?) -> Finding {
   message = match self {
     :missing => "{path} isn't provided"
     :never_provided => "{path} is never provided, so a test for it always fails"
@@ -83,8 +85,9 @@ fn Mismatch.problem(self, take path: Text, usage: Usage, offer: Offer?) -> Probl
     :may_be_absent => "{path} may be absent, but is used without a test for it"
   }
 
-  labels = usage.uses.filter(use => @is_caused_by(use)).map(use => use.label())
-  Problem { kind: @kind, message, labels, path }
+  causes = usage.uses.filter(use => @is_caused_by(use))
+  labels = causes.map(use => use.label())
+  Finding { problem: Problem { kind: @kind, message, labels, path }, first_use: causes[0].number }
 }
 
 fn Mismatch.is_caused_by(self, use: Use) -> Bool {

@@ -17,6 +17,7 @@ type Walker {
   depth: Int = 0,                       // Counts the blocks and includes around this point.
   variables: Map<Text, Value> = Map(),  // Any other name is a field of the root.
   loops_seen: Int = 0,
+  uses_seen: Int = 0,
   guarded: Set<Value> = Set(),    // The values whose tests have passed on the way here.
   guard_order: List<Value> = [],  // The same values, so that the newest can be dropped.
 }
@@ -161,5 +162,8 @@ fn Walker.add_use(edit self, value: Value, role: Role, span: Span) fails Problem
     span,
     included_at: @included_at,
     is_guarded: @guarded.has(value),
+    number: @uses_seen,
   })
+
+  @uses_seen += 1
 }

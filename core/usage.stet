@@ -19,7 +19,9 @@ pub table Role | kind: Kind? | note: Str {
 }
 
 // `is_guarded` says that the use is only reached once a test of the same value has passed.
-pub data Use { role: Role, span: Span, included_at: Span?, is_guarded: Bool }
+// `number` counts the uses that the template reaches before it. Spans don't give that order, since
+// a fragment may be defined anywhere.
+pub data Use { role: Role, span: Span, included_at: Span?, is_guarded: Bool, number: Int }
 
 // Whether rendering would go wrong here if the value were absent.
 pub fn Use.needs_value(self) -> Bool { @role.kind is not none and not @is_guarded }

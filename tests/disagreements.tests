@@ -7,6 +7,10 @@ fn found(source: Str) -> List<Text> {
   analyze(source).disagreements(Record.parse(provided)).map(problem => summary(problem, source))
 }
 
+fn paths(source: Str) -> List<Text> {
+  analyze(source).disagreements(Record.parse(provided)).filter_map(problem => problem.path)
+}
+
 test "a template may use less than is provided, and test what's always there" {
   expect found("").is_empty()
   expect found(`{{#if user.nick}}{{user.nick}}{{else if user.name}}{{user.name}}{{/if}}`).is_empty()
@@ -72,4 +76,10 @@ test "problems come in the template's order, and a fragment's are placed at its 
       `user.nick may be absent, but is used without a test for it: [x] printed as text via {{> f(user.nick)}}`,
       "user.c isn't provided: [user.c] printed as text",
     ]
+}
+
+test "a fragment's problems come after its arguments', in the order that it's followed" {
+  expect paths(`{{#fragment f(x)}}{{b}}{{x}}{{/fragment}}{{> f(a)}}`) == ["a", "b"]
+  expect paths(`{{#fragment g}}{{b}}{{/fragment}}{{#fragment f}}{{a}}{{> g}}{{/fragment}}{{> f}}`)
+    == ["a", "b"]
 }

@@ -1,11 +1,22 @@
-// A slow, plain version of the inference. It spells each value out as text, such as "l[3].t" for
-// the field t of the item of the third loop, and passes its guards down as a list.
+// A slow, plain version of the inference and the comparison. It spells each value out as text, such
+// as "l[3].t" for the field t of the item of the third loop, and passes its guards down as a list.
 
-import templateshape { Condition, DataPath, Node, Record, Shape, Span, analyze, parse }
-import ./samples { sample_template }
+import random
+import templateshape {
+  Condition, DataPath, Label, Node, Problem, ProblemKind, Record, Shape, Span, analyze, parse,
+}
+import ./samples { sample_template, vary_fields }
 
-// `kind` is "flag" for a use that accepts anything.
-data Use { path: Text, kind: Text, is_safe: Bool, start: Int }
+// The kind is "flag" for a use that accepts anything.
+table Role | kind: Str | note: Str {
+  printed  | "text"    | "printed as text"
+  looped   | "list"    | "looped over as a list"
+  opened   | "record"  | "used as a record"
+  tested   | "flag"    | "tested"
+  passed   | "flag"    | "passed to a fragment"
+}
+
+data Use { path: Text, kind: Text, is_safe: Bool, label: Label }
 
 data Scope {
   variables: Map<Text, Text> = Map(),
@@ -43,23 +54,24 @@ fn Scope.shown_by(self, condition: Condition, outcome: Bool) -> List<Text> {
   }
 }
 
-fn Model.note(edit self, path: DataPath, last_kind: Str, scope: Scope) {
+fn Model.note(edit self, path: DataPath, last_role: Role, scope: Scope) {
   for size in 1..=path.names.size {
     value = scope.value(path.names[..size])
-    kind = if size < path.names.size { "record" } else { last_kind }
+    role = if size < path.names.size { Role.opened } else { last_role }
+    span = Span { ..path.span, end: path.span.start + path.names[..size].join(".").size }
     without_loops = copy value.bytes.filter(byte => not byte.is_digit()).utf8_lossy()
     @uses.push(Use {
       path: without_loops,
-      kind,
-      is_safe: kind == "flag" or scope.guards.has(value),
-      start: path.span.start,
+      kind: role.kind,
+      is_safe: role.kind == "flag" or scope.guards.has(value),
+      label: Label { span, note: role.note, included_at: scope.includes.first() },
     })
   }
 }
 
 fn Model.test(edit self, condition: Condition, outer: Scope) {
   match condition {
-    :test_of(path) => @note(path, "flag", outer)
+    :test_of(path) => @note(path, :tested, outer)
     :negated(inner) => @test(inner, outer)
     :all_of(operands) | :any_of(operands) => {
       @most_operands = max(@most_operands, operands.size)
@@ -77,9 +89,9 @@ fn Model.walk(edit self, nodes: [Node], scope: Scope) {
     var inner = copy scope
     match node {
       :literal(_) | :comment(_) | :fragment(_) => {}
-      :variable(variable) => @note(variable.path, "text", scope)
+      :variable(variable) => @note(variable.path, :printed, scope)
       :each(each) => {
-        @note(each.list, "list", scope)
+        @note(each.list, :looped, scope)
         @loops += 1
         inner.variables[each.variable] = "{scope.value(each.list.names)}[{@loops}]"
         @walk(each.body, inner)
@@ -100,7 +112,7 @@ fn Model.walk(edit self, nodes: [Node], scope: Scope) {
           @most_includes = max(@most_includes, inner.includes.size)
           inner.variables = Map()
           for i, argument in include.arguments {
-            @note(argument, "flag", scope)
+            @note(argument, :passed, scope)
             inner.variables[fragment.parameters[i]] = scope.value(argument.names)
           }
 
@@ -111,13 +123,24 @@ fn Model.walk(edit self, nodes: [Node], scope: Scope) {
   }
 }
 
-fn Model.has_conflict(self, path: Str, a: Int, b: Int) -> Bool {
-  uses = @uses.filter(use => use.path == path and use.kind != "flag")
-  uses.any(
-    first => uses.any(
-      second => first.start == a and second.start == b and first.kind != second.kind
-    )
-  )
+// A problem without its message.
+data Report { kind: ProblemKind, path: Text, labels: List<Label> }
+
+fn report_of(problem: Problem) -> Report {
+  Report { kind: problem.kind, path: ".{problem.path else "none"}", labels: problem.labels }
+}
+
+// The first use that can't share its path with an earlier one.
+fn Model.conflict(self) -> Report? {
+  uses = @uses.filter(use => use.kind != "flag")
+  for i, later in uses {
+    if uses[..i].first_where(use => use.path == later.path and use.kind != later.kind)
+        is some(earlier) {
+      return Report { kind: :conflict, path: later.path, labels: [earlier.label, later.label] }
+    }
+  }
+
+  none
 }
 
 fn Model.shape(self, path: Str) -> Shape {
@@ -148,28 +171,110 @@ fn Model.record(self, path: Str) -> Record {
   Record { fields }
 }
 
-test "the shape and the conflicts are those of the plain model" (seed: u64) {
-  source = sample_template(seed)
+fn model_of(source: Str) -> Model {
   tree = parse(source)
   var model = Model { tree }
   model.walk(tree, Scope {})
+  model
+}
 
+test "the shape and the conflicts are those of the plain model" (seed: u64) {
+  source = sample_template(seed)
+  model = model_of(source)
   template = analyze(source) catch problem {
-    expect problem.labels is [first, second]
-      and problem.path is some(path)
-      and model.has_conflict(".{path}", first.span.start, second.span.start)
+    expect report_of(problem) == model.conflict()
     return
   }
 
-  expect template.shape == model.record("")
+  expect model.conflict() is none and template.shape == model.record("")
+}
+
+data Offer { kind: Text, is_optional: Bool }
+
+// Spells out each path that's provided.
+fn add_offers(edit offers: Map<Text, Offer>, path: Str, shape: Shape, is_optional: Bool) {
+  match shape {
+    :optional(inner) => add_offers(edit offers, path, inner, true)
+    :flag => offers[path] = Offer { kind: "flag", is_optional }
+    :text => offers[path] = Offer { kind: "text", is_optional }
+    :list(item) => {
+      offers[path] = Offer { kind: "list", is_optional }
+      add_offers(edit offers, "{path}[]", item, false)
+    }
+    :record(record) => {
+      offers[path] = Offer { kind: "record", is_optional }
+      for name, field in record.fields { add_offers(edit offers, "{path}.{name}", field, false) }
+    }
+  }
+}
+
+// The disagreement that a use is a cause of, if any.
+fn Model.blame(self, use: Use, offers: Map<Text, Offer>) -> ProblemKind? {
+  uses = @uses.filter(other => other.path == use.path)
+  offer = offers.get(use.path) else {
+    // Below a path that's missing or of the wrong kind, nothing more is said.
+    if use.path.ends_with("[]") or offers.get(use.path.cut_last('.').0)?.kind != "record" {
+      return none
+    }
+
+    return if uses.all(other => other.is_safe) { :never_provided } else { :missing }
+  }
+
+  if uses.any(other => other.kind != "flag" and other.kind != offer.kind) {
+    return if use.kind != "flag" { :wrong_kind } else { none }
+  }
+
+  if offer.is_optional and not use.is_safe { :may_be_absent } else { none }
+}
+
+// One for each path, in the order that the template reaches their first causes.
+fn Model.disagreements(self, provided: Record) -> List<Report> {
+  var offers = Map<Text, Offer>(), reports = Map<Text, Report>()
+  add_offers(edit offers, "", :record(provided), false)
+  for use in @uses {
+    kind = @blame(use, offers) else continue
+    reports.get_or_insert(use.path, Report { kind, path: use.path, labels: [] }).labels
+      .push(use.label)
+  }
+
+  reports.values()
+}
+
+// Each round strays further from what the template needs.
+fn provided_shapes(needed: Record, seed: u64) -> List<Record> {
+  var rng = random.new(seed), shapes: List<Record> = [needed]
+  for i in 0..8 { shapes.push(vary_fields(shapes[i], edit rng)) }
+  shapes
+}
+
+test "the disagreements, their order and their labels are those of the plain model" (seed: u64) {
+  source = sample_template(seed)
+  model = model_of(source)
+  if model.conflict() is not none { return }
+
+  template = analyze(source)
+  for provided in provided_shapes(template.shape, seed) {
+    expect template.disagreements(provided).map(report_of) == model.disagreements(provided)
+  }
+}
+
+test "the samples have each kind of disagreement" {
+  var counts = Map<ProblemKind, Int>()
+  for seed in 0..30 {
+    model = model_of(sample_template(u64(seed)))
+    if model.conflict() is not none { continue }
+    for provided in provided_shapes(model.record(""), u64(seed)) {
+      for report in model.disagreements(provided) { counts.increment(report.kind) }
+    }
+  }
+
+  expect counts.size == 4 and counts.values().all(count => count >= 20)
 }
 
 test "the samples have wide conditions, and fragments that are reached through others" {
   var wide = 0, nested = 0
   for seed in 0..200 {
-    tree = parse(sample_template(u64(seed)))
-    var model = Model { tree }
-    model.walk(tree, Scope {})
+    model = model_of(sample_template(u64(seed)))
     if model.most_operands >= 4 { wide += 1 }
     if model.most_includes >= 3 { nested += 1 }
   }

@@ -3,7 +3,7 @@
 
 import random { Rng }
 import templateshape { Condition, DataPath, Node, Record, Shape, analyze, parse }
-import ./samples { sample_template }
+import ./samples { sample_template, vary_fields }
 
 type Data = absent | flag(Bool) | text(Text) | list(List<Data>) | record(Map<Text, Data>)
 
@@ -101,28 +101,6 @@ fn draw(shape: Shape, edit rng: Rng) -> Data {
       :record(Map.of_pairs(record.fields.map((name, field) => (name, draw(field, edit rng)))))
     :optional(inner) => if rng.below(3) == 0 { :absent } else { draw(inner, edit rng) }
   }
-}
-
-// Now and then makes a part of a shape optional, required or another kind, or leaves a field out.
-fn vary(shape: Shape, edit rng: Rng) -> Shape {
-  match (rng.below(40), shape) {
-    (0, _) => :optional(shape)
-    (1, _) => [Shape.flag, Shape.text, Shape.list(:text)][rng.below(3)]
-    (2..=9, :optional(inner)) => vary(inner, edit rng)
-    (_, :optional(inner)) => :optional(vary(inner, edit rng))
-    (_, :list(item)) => :list(vary(item, edit rng))
-    (_, :record(record)) => :record(vary_fields(record, edit rng))
-    (_, :flag | :text) => shape
-  }
-}
-
-fn vary_fields(record: Record, edit rng: Rng) -> Record {
-  var fields = Map<Text, Shape>()
-  for name, field in record.fields {
-    if rng.below(30) > 0 { fields[name] = vary(field, edit rng) }
-  }
-
-  Record { fields }
 }
 
 test "the renderer notices data that's absent or of the wrong kind" {

@@ -1,6 +1,8 @@
-// Makes well-formed templates from a seed. They have few names, so that paths and guards overlap.
+// Makes well-formed templates from a seed, and shapes to check them against. They have few names,
+// so that paths and guards overlap.
 
 import random { Rng }
+import templateshape { Record, Shape }
 
 // By habit t is printed, l is looped over, and r, x and y are records. Now and then a template
 // breaks the habit, and so may have a conflict. `fragments` has the parameters of f0, f1 and so on.
@@ -92,3 +94,25 @@ fn Writer.otherwise(edit self, depth: Int) -> Text {
 }
 
 fn tag(inside: Str) -> Text { "\{\{{inside}}}" }
+
+// Now and then makes a part of a shape optional, required or another kind, or leaves a field out.
+fn vary(shape: Shape, edit rng: Rng) -> Shape {
+  match (rng.below(40), shape) {
+    (0, _) => :optional(shape)
+    (1, _) => [Shape.flag, Shape.text, Shape.list(:text)][rng.below(3)]
+    (2..=9, :optional(inner)) => vary(inner, edit rng)
+    (_, :optional(inner)) => :optional(vary(inner, edit rng))
+    (_, :list(item)) => :list(vary(item, edit rng))
+    (_, :record(record)) => :record(vary_fields(record, edit rng))
+    (_, :flag | :text) => shape
+  }
+}
+
+pub fn vary_fields(record: Record, edit rng: Rng) -> Record {
+  var fields = Map<Text, Shape>()
+  for name, field in record.fields {
+    if rng.below(30) > 0 { fields[name] = vary(field, edit rng) }
+  }
+
+  Record { fields }
+}
