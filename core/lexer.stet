@@ -21,9 +21,7 @@ pub fn find_tags(source: [u8]) -> List<Tag> fails UnclosedTag {
     every i in 0..=result.size { is_gap(source, result.get(i - 1), result.get(i)) }
   }
 
-  claim if fails {
-    any at in 0..source.size { opens_at(source, at) }
-  }
+  claim if fails UnclosedTag(unclosed) { is_unclosed(source, unclosed.start) }
 
   claim terminates
 
@@ -57,21 +55,37 @@ fn tag_at(source: [u8], start: Size) -> Tag fails UnclosedTag {
   proved require opens_at(source, start)
 
   claim if succeeds { result.range.start == start and is_tag(source, result) }
+  claim if fails UnclosedTag(unclosed) { unclosed.start == start and is_unclosed(source, start) }
 
   trims_before = source.get(start + 2) == '~'
   inside_start = if trims_before { start + 3 } else { start + 2 }
   is_long_comment = source[source.skip(inside_start, whitespace)..].starts_with("!--")
+  prove inside_start == inside_from(source, start)
+  prove is_long_comment == opens_long_comment(source, start)
 
   var at = inside_start
   while source[at..].find_bytes("}}") is some(distance) {
+    invariant inside_start <= at <= source.size
+    invariant every earlier in start + 2..at { not closes_at(source, start, earlier) }
+
     braces = at + distance
+    prove every earlier in at..braces { not closes_at(source, start, earlier) } by {
+      prove not appears_at(source[at..], "}}", earlier - at)
+    }
+
     trims_after = braces > inside_start and source[braces - 1] == '~'
     inside = Range { start: inside_start, end: if trims_after { braces - 1 } else { braces } }
+    prove inside.end == inside_to(source, start, braces)
     if not is_long_comment or source[inside.start..inside.end].ends_with("--") {
       return Tag { range: Range { start, end: braces + 2 }, inside, trims_before, trims_after }
     }
 
+    prove not closes_at(source, start, braces)
     at = braces + 1
+  }
+
+  prove every later in at..source.size { not closes_at(source, start, later) } by {
+    prove not appears_at(source[at..], "}}", later - at)
   }
 
   fail UnclosedTag { start, is_long_comment }
@@ -115,16 +129,52 @@ spec fn opens_at(source: [u8], at: Int) -> Bool {
   0 <= at <= source.size - 2 and source[at] == '{' and source[at + 1] == '{'
 }
 
-// A tag has its braces, and asks for trimming only where a "~" stands next to them.
-spec fn is_tag(source: [u8], tag: Tag) -> Bool {
+// Where the inside of the tag that opens at `start` begins, which is after any trim mark.
+spec fn inside_from(source: [u8], start: Int) -> Int {
+  if source.get(start + 2) == '~' { start + 3 } else { start + 2 }
+}
+
+// Where that inside ends, if the tag's closing braces are at `braces`.
+spec fn inside_to(source: [u8], start: Int, braces: Int) -> Int {
+  if braces > inside_from(source, start) and source.get(braces - 1) == '~' {
+    braces - 1
+  } else {
+    braces
+  }
+}
+
+spec fn opens_long_comment(source: [u8], start: Int) -> Bool {
+  from = inside_from(source, start)
+  0 <= from <= source.size and appears_at(source, "!--", source.skip(from, whitespace))
+}
+
+// Any "}}" can close a tag, except that a long comment's inside has to end with "--".
+spec fn closes_at(source: [u8], start: Int, braces: Int) -> Bool {
+  to = inside_to(source, start, braces)
+  source.get(braces) == '}'
+    and source.get(braces + 1) == '}'
+    and (not opens_long_comment(source, start)
+      or source.get(to - 2) == '-' and source.get(to - 1) == '-')
+}
+
+// A tag ends as soon as it can, so it swallows no text. It asks for trimming only where a "~"
+// stands next to its braces.
+pub spec fn is_tag(source: [u8], tag: Tag) -> Bool {
   start = tag.range.start
-  end = tag.range.end
-  start + 4 <= end <= source.size
+  braces = tag.range.end - 2
+  start + 2 <= braces <= source.size - 2
     and opens_at(source, start)
-    and source[end - 2] == '}'
-    and source[end - 1] == '}'
+    and closes_at(source, start, braces)
+    and every earlier in start + 2..braces { not closes_at(source, start, earlier) }
+    and tag.inside.start == inside_from(source, start)
+    and tag.inside.end == inside_to(source, start, braces)
     and tag.trims_before == (source[start + 2] == '~')
-    and tag.trims_after == (source[end - 3] == '~' and end - 3 > start + 2)
+    and tag.trims_after == (source[braces - 1] == '~' and braces - 1 > start + 2)
+}
+
+spec fn is_unclosed(source: [u8], start: Int) -> Bool {
+  opens_at(source, start)
+    and every at in start + 2..source.size { not closes_at(source, start, at) }
 }
 
 spec fn is_gap(source: [u8], before: Tag?, after: Tag?) -> Bool {
