@@ -42,6 +42,8 @@ pub type Template { pub readonly tree: List<Node>, pub readonly shape: Record, n
 // A few fragments that each include the next one twice can stand for gigabytes. So a fragment's
 // size counts against `max_included_bytes` each time that it's included.
 pub fn analyze(source: Str, max_included_bytes: Size = 1_000_000) -> Template fails Problem {
+  claim if succeeds { parser.keeps_text(source, result.tree) }
+
   nodes = parser.parse(source)
   needs = infer.needs_of(nodes, max_included_bytes)
   Template { tree: nodes, shape: needs.shape(), needs }
@@ -55,6 +57,8 @@ pub fn Template.disagreements(self, provided: Record) -> List<Problem> {
 
 // Returns the syntax tree alone, or fails with a mistake in the syntax or the fragments.
 pub fn parse(source: Str) -> List<Node> fails Problem {
+  claim if succeeds { parser.keeps_text(source, result) }
+
   nodes = parser.parse(source)
   fragments.check(nodes)
   nodes

@@ -12,15 +12,7 @@ pub data Tag { range: Range, inside: Range, trims_before: Bool, trims_after: Boo
 pub data UnclosedTag { start: Size, is_long_comment: Bool }
 
 pub fn find_tags(source: [u8]) -> List<Tag> fails UnclosedTag {
-  // The tags come in order, and none is passed over as literal text.
-  claim if succeeds {
-    every tag in result { is_tag(source, tag) }
-  }
-
-  claim if succeeds {
-    every i in 0..=result.size { is_gap(source, result.get(i - 1), result.get(i)) }
-  }
-
+  claim if succeeds { are_tags(source, result) }
   claim if fails UnclosedTag(unclosed) { is_unclosed(source, unclosed.start) }
 
   claim terminates
@@ -111,6 +103,9 @@ pub fn literal_between(source: [u8], before: Tag?, after: Tag?) -> Range {
       and not ((after?.trims_before else false) and is_space(source[result.end - 1]))
   }
 
+  claim never panics
+  claim terminates
+
   var start = before?.range.end else 0, end = after?.range.start else source.size
   if before is some(tag) and tag.trims_after {
     while start < end and whitespace.has(source[start]) { start += 1 }
@@ -155,6 +150,12 @@ spec fn closes_at(source: [u8], start: Int, braces: Int) -> Bool {
     and source.get(braces + 1) == '}'
     and (not opens_long_comment(source, start)
       or source.get(to - 2) == '-' and source.get(to - 1) == '-')
+}
+
+// The tags come in order, and none is passed over as literal text.
+pub spec fn are_tags(source: [u8], tags: [Tag]) -> Bool {
+  every tag in tags { is_tag(source, tag) }
+    and every i in 0..=tags.size { is_gap(source, tags.get(i - 1), tags.get(i)) }
 }
 
 // A tag ends as soon as it can, so it swallows no text. It asks for trimming only where a "~"

@@ -6,12 +6,19 @@ pub fn Span.is_within(self, source: Str) -> Bool { source.slice(@start, @end) is
 
 // Makes spans in the order of the source. It only moves forward, so that a template that's one long
 // line costs no more than any other.
-pub type Locator { source: [u8], at: Size = 0, line: Int = 1, column: Int = 1 }
+pub type Locator {
+  pub readonly source: [u8],
+  pub readonly at: Size = 0,
+  line: Int = 1,
+  column: Int = 1,
+}
 
 pub fn Locator.new(source: Str) -> Locator { Locator { source: source.bytes } }
 
 pub fn Locator.span(edit self, start: Size, end: Size) -> Span {
   require @at <= start <= end <= @source.size
+
+  claim result.start == start and result.end == end and @at == start
 
   for byte in @source[@at..start] {
     if byte == '\n' {

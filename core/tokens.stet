@@ -1,5 +1,7 @@
 // Reads what's inside one tag.
 
+must only panic explicitly
+
 import scan
 import ./lexer { Tag, whitespace }
 import ./names { eat_name, name_bytes }
@@ -27,8 +29,24 @@ internal type Divider = otherwise | otherwise_if(Condition) | close(Block)
 
 // `input` covers the inside of the tag, which begins at `offset` in the source.
 type TagReader { input: scan.Scanner, offset: Size, tag: Span, locator: Locator }
+  claim @locator.at <= @offset + @input.offset()
+  claim @offset + @input.text.size < @locator.source.size
 
 internal fn read_tag(source: Str, tag: Tag, edit locator: Locator) -> (Token, Span) fails Problem {
+  proved require lexer.is_tag(source, tag)
+  proved require locator.at <= tag.range.start and locator.source.size == source.size
+
+  claim locator.at == tag.range.start and locator.source.size == source.size
+  claim if succeeds {
+    result.1.start == tag.range.start and result.1.end == tag.range.end
+  }
+
+  claim if succeeds {
+    is_text_of(result.0, source.bytes[tag.inside.start..tag.inside.end])
+  }
+
+  claim terminates
+
   span = locator.span(tag.range.start, tag.range.end)
   input = scan.new(source[tag.inside.start..tag.inside.end])
   var reader = TagReader { input, offset: tag.inside.start, tag: span, locator }
@@ -39,6 +57,8 @@ internal fn read_tag(source: Str, tag: Tag, edit locator: Locator) -> (Token, Sp
 }
 
 fn TagReader.token(edit self) -> Token {
+  claim if succeeds { is_text_of(result, old @input.rest) }
+
   if @eat("!") { return :node(:comment(@comment())) }
   if @eat(`"`) { return :node(:literal(@quoted())) }
   if @eat(">") { return :node(:include(@include())) }
@@ -108,20 +128,29 @@ fn TagReader.has_another_item(edit self, items_read: Size) -> Bool {
 }
 
 // "not" binds tightest, then "and", and then "or".
-// allow(may-not-terminate): each cycle passes operand, which stops at max_nesting.
+// allow(deep-input): each cycle passes operand, which stops at max_nesting.
 fn TagReader.condition(edit self, depth: Int) -> Condition fails Problem {
+  decreases (max_nesting - depth, 2)
+  claim @input.remaining() <= old @input.remaining()
+
   var operands: List<Condition> = [@conjunction(depth)]
   while @eat_keyword("or") { operands.push(@conjunction(depth)) }
   if operands.size == 1 { operands.remove(0) } else { :any_of(operands) }
 }
 
 fn TagReader.conjunction(edit self, depth: Int) -> Condition fails Problem {
+  decreases (max_nesting - depth, 1)
+  claim @input.remaining() <= old @input.remaining()
+
   var operands: List<Condition> = [@operand(depth)]
   while @eat_keyword("and") { operands.push(@operand(depth)) }
   if operands.size == 1 { operands.remove(0) } else { :all_of(operands) }
 }
 
 fn TagReader.operand(edit self, depth: Int) -> Condition fails Problem {
+  decreases (max_nesting - depth, 0)
+  claim @input.remaining() <= old @input.remaining()
+
   if depth > max_nesting { fail problem.too_deep(@tag, "conditions") }
   if @eat_keyword("not") { return :negated(@operand(depth + 1)) }
   if not @eat("(") { return :test_of(@path()) }
@@ -191,10 +220,26 @@ fn TagReader.eat_keyword(edit self, keyword: Str) -> Bool {
 
 fn TagReader.position(self) -> Size { @offset + @input.offset() }
 
-fn TagReader.span_from(edit self, start: Size) -> Span { @locator.span(start, @position()) }
+fn TagReader.span_from(edit self, start: Size) -> Span {
+  proved require @locator.at <= start <= @position()
+
+  @locator.span(start, @position())
+}
 
 // Points at the next character, which at the end of the input is the tag's own.
 fn TagReader.expected(edit self, what: Str) -> Problem {
   size = @input.peek().map(next => next.utf8_size()) else 1
   problem.at(@locator.span(@position(), @position() + size), :syntax, "expected {what}")
+}
+
+// The text of a tag such as {{"text"}}. Any other tag has none.
+internal spec fn quoted_in(inside: [u8]) -> [[u8]] {
+  quote = inside.skip(0, whitespace)
+  if inside.get(quote) != '"' { return [] }
+  rest = inside[quote + 1..]
+  [rest[..rest.find_or_end('"')]]
+}
+
+spec fn is_text_of(token: Token, inside: [u8]) -> Bool {
+  quoted_in(inside) == if token is :node(node) { tree.texts_in(node) } else { [] }
 }

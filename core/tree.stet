@@ -43,3 +43,20 @@ pub data Include { name: Text, arguments: List<DataPath>, tag: Span }
 
 // Names joined by dots, such as "user.name".
 pub data DataPath { names: List<Text>, span: Span } where names.size > 0
+
+// The text of each literal, in the order that the tree has them.
+pub spec fn texts_of(nodes: [Node]) -> [[u8]] { nodes.flat_map(node => texts_in(node)) }
+
+pub spec fn texts_in(node: Node) -> [[u8]] {
+  match node {
+    :literal(literal) => [literal.text.bytes]
+    :each(each) => texts_of(each.body) + texts_of(each.otherwise)
+    :choice(choice) => texts_of_branches(choice.branches) + texts_of(choice.otherwise)
+    :fragment(fragment) => texts_of(fragment.body)
+    :variable(_) | :comment(_) | :include(_) => []
+  }
+}
+
+pub spec fn texts_of_branches(branches: [Branch]) -> [[u8]] {
+  branches.flat_map(branch => texts_of(branch.body))
+}
