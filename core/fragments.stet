@@ -1,37 +1,51 @@
 // Checks that a template's fragments and the tags that include them fit together.
 
+must only panic explicitly
+
 import graph
 import ./problem { Label, Problem }
 import ./tree { Fragment, Include, Node }
 
+type ByName = Map<Str, read Fragment>
+
 // Each name is defined once, each include matches its fragment, and no fragment includes itself.
-internal type Fragments { by_name: Map<Str, read Fragment> }
+internal type Fragments { by_name: ByName, internal readonly tree: ProofOnly<List<Node>> }
+  claim every name: Text { @by_name.get(name) == definition(@tree, name) }
+  claim are_matched(@tree, @tree)
 
 pub fn check(nodes: [Node]) fails Problem { _ = collect(nodes) }
 
 internal fn collect(nodes: [Node]) -> Fragments fails Problem {
-  var fragments = Fragments { by_name: Map() }
-  for node in nodes {
+  claim if succeeds { result.tree == nodes }
+  claim if fails Problem(problem) { problem.kind == :bad_fragment }
+  claim terminates
+
+  var by_name: ByName = Map()
+  for i, node in nodes {
+    invariant every name: Text { by_name.get(name) == definition(nodes[..i], name) }
+
     if node is :fragment(fragment) {
-      if fragments.by_name.get(fragment.name) is some(first) { fail defined_twice(first, fragment) }
-      fragments.by_name[fragment.name] = fragment
+      if by_name.get(fragment.name) is some(first) { fail defined_twice(first, fragment) }
+      by_name[fragment.name] = fragment
     }
   }
 
-  for include in includes_in(nodes) { fragments.check_include(include) }
-  fragments.check_for_cycles()
-  fragments
+  for include in includes_in(nodes) { check_include(by_name, include) }
+  check_for_cycles(by_name)
+  Fragments { by_name, tree: proof_only(nodes) }
 }
 
-// `include` has to be from the tree that these fragments were collected from.
 internal fn Fragments.target_of(self, include: Include) -> read Fragment {
   from self
+  proved require is_matched(@tree, include)
 
-  @by_name.get(include.name) else panic("collect has checked each include")
+  claim definition(@tree, include.name) == result and are_matched(@tree, result.body)
+
+  @by_name[include.name]
 }
 
-fn Fragments.check_include(self, include: Include) fails Problem {
-  fragment = @by_name.get(include.name)
+fn check_include(by_name: ByName, include: Include) fails Problem {
+  fragment = by_name.get(include.name)
     else fail problem.at(include.tag, :bad_fragment, "there's no fragment named \"{include.name}\"")
 
   if include.arguments.size != fragment.parameters.size {
@@ -44,24 +58,30 @@ fn Fragments.check_include(self, include: Include) fails Problem {
   }
 }
 
-fn Fragments.check_for_cycles(self) fails Problem {
+fn check_for_cycles(by_name: ByName) fails Problem {
   var edges = List<(Text, Text)>()
-  for name, fragment in @by_name {
+  for name, fragment in by_name {
     for include in includes_in(fragment.body) { edges.push((name, include.name)) }
   }
 
-  names: List<Text> = @by_name.map((name, _) => copy name)
+  names: List<Text> = by_name.map((name, _) => copy name)
   :cycle(cycle) = graph.dependency_order(names, edges) else return
+  if cycle.is_empty() { not_a_cycle() }
 
   var labels = List<Label>()
   for i, name in cycle {
     next = cycle[(i + 1) % cycle.size]
-    includes = includes_in(@by_name.get(name)?.body else panic("the cycle is of these fragments"))
-    include = includes.first_where(each => each.name == next) else panic("the cycle has this edge")
+    includes = includes_in(by_name.get(name)?.body else not_a_cycle())
+    include = includes.first_where(each => each.name == next) else not_a_cycle()
     labels.push(Label { span: include.tag, note: "\"{name}\" includes \"{next}\"" })
   }
 
   fail Problem { kind: :bad_fragment, message: "\"{cycle[0]}\" includes itself", labels }
+}
+
+// The graph library has no claims, so this can't be proved to be out of reach.
+fn not_a_cycle() -> never {
+  panic("dependency_order returns a cycle of the edges that it's given")
 }
 
 fn defined_twice(first: Fragment, second: Fragment) -> Problem {
@@ -73,8 +93,16 @@ fn defined_twice(first: Fragment, second: Fragment) -> Problem {
 }
 
 fn includes_in(nodes: [Node]) -> List<read Include> {
+  claim every tree: List<Node> {
+    if all_matched(tree, result) { are_matched(tree, nodes) }
+  }
+
   var includes = List<read Include>()
-  for node in nodes {
+  for i, node in nodes {
+    invariant every tree: List<Node> {
+      if all_matched(tree, includes) { are_matched(tree, nodes[..i]) }
+    }
+
     match node {
       :literal(_) | :variable(_) | :comment(_) => {}
       :each(each) => {
@@ -82,7 +110,17 @@ fn includes_in(nodes: [Node]) -> List<read Include> {
         includes.append(includes_in(each.otherwise))
       }
       :choice(choice) => {
-        for branch in choice.branches { includes.append(includes_in(branch.body)) }
+        for j, branch in choice.branches {
+          invariant every tree: List<Node> {
+            if all_matched(tree, includes) {
+              are_matched(tree, nodes[..i])
+                and choice.branches[..j].all(done => are_matched(tree, done.body))
+            }
+          }
+
+          includes.append(includes_in(branch.body))
+        }
+
         includes.append(includes_in(choice.otherwise))
       }
       :fragment(fragment) => includes.append(includes_in(fragment.body))
@@ -91,4 +129,38 @@ fn includes_in(nodes: [Node]) -> List<read Include> {
   }
 
   includes
+}
+
+spec fn all_matched(tree: [Node], includes: [read Include]) -> Bool {
+  every include in includes { is_matched(tree, include) }
+}
+
+// The fragment that a name stands for.
+internal spec fn definition(tree: [Node], name: Str) -> Fragment? {
+  claim if result is some(fragment) { tree.has(:fragment(fragment)) }
+
+  last = tree.last() else return none
+  if last is :fragment(fragment) and fragment.name == name { return fragment }
+  definition(tree[..tree.size - 1], name)
+}
+
+// The include has a fragment in `tree`, and an argument for each of its parameters.
+internal spec fn is_matched(tree: [Node], include: Include) -> Bool {
+  definition(tree, include.name) is some(fragment)
+    and fragment.parameters.size == include.arguments.size
+}
+
+internal spec fn are_matched(tree: [Node], nodes: [Node]) -> Bool {
+  every node in nodes { is_matched_in(tree, node) }
+}
+
+spec fn is_matched_in(tree: [Node], node: Node) -> Bool {
+  match node {
+    :literal(_) | :variable(_) | :comment(_) => true
+    :each(each) => are_matched(tree, each.body) and are_matched(tree, each.otherwise)
+    :choice(choice) => choice.branches.all(branch => are_matched(tree, branch.body))
+      and are_matched(tree, choice.otherwise)
+    :fragment(fragment) => are_matched(tree, fragment.body)
+    :include(include) => is_matched(tree, include)
+  }
 }

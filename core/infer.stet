@@ -1,6 +1,6 @@
 // Walks a tree, and records each use of a path against the data that it stands for.
 
-import ./fragments { Fragments }
+import ./fragments { Fragments, are_matched, is_matched }
 import ./guards { Formula, Value }
 import ./needs { Needs }
 import ./problem { Problem }
@@ -31,6 +31,8 @@ pub fn needs_of(nodes: [Node], max_included_bytes: Size) -> Needs fails Problem 
 
 // allow(may-not-terminate): each cycle passes walk_inside, which stops at max_nesting.
 fn Walker.walk(edit self, nodes: [Node]) fails Problem {
+  proved require are_matched(@fragments.tree, nodes)
+
   for node in nodes {
     match node {
       :literal(_) | :comment(_) | :fragment(_) => {}
@@ -43,6 +45,8 @@ fn Walker.walk(edit self, nodes: [Node]) fails Problem {
 }
 
 fn Walker.walk_inside(edit self, tag: Span, nodes: [Node]) fails Problem {
+  proved require are_matched(@fragments.tree, nodes)
+
   if @depth >= max_nesting { fail problem.too_deep(tag, "blocks and includes") }
 
   @depth += 1
@@ -52,6 +56,8 @@ fn Walker.walk_inside(edit self, tag: Span, nodes: [Node]) fails Problem {
 
 // A fragment is walked again for each include, since its arguments and guards may differ.
 fn Walker.walk_include(edit self, include: Include) fails Problem {
+  proved require is_matched(@fragments.tree, include)
+
   fragment = @fragments.target_of(include)
   @included_bytes += fragment.size
   if @included_bytes > @max_included_bytes {
@@ -72,6 +78,8 @@ fn Walker.walk_include(edit self, include: Include) fails Problem {
 }
 
 fn Walker.walk_loop(edit self, each: Loop) fails Problem {
+  proved require are_matched(@fragments.tree, each.body + each.otherwise)
+
   list = @use_path(each.list, :looped)
   @loops_seen += 1
   item = Value { slot: @needs.child(list.slot, :item, each.list.span), origin: @loops_seen }
@@ -87,6 +95,9 @@ fn Walker.walk_loop(edit self, each: Loop) fails Problem {
 
 // A branch is reached when its condition holds and all those before it have failed.
 fn Walker.walk_choice(edit self, choice: Choice) fails Problem {
+  proved require every branch in choice.branches { are_matched(@fragments.tree, branch.body) }
+  proved require are_matched(@fragments.tree, choice.otherwise)
+
   outside = @guard_order.size
   for branch in choice.branches {
     formula = @walk_condition(branch.condition)

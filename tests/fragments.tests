@@ -111,3 +111,36 @@ test "includes count as nesting" {
   expect needed(chain(63, 1)) == `{a: text}`
   expect needed(chain(64, 1)) == `blocks and includes can't be nested more than 64 deep: [{{> f0}}]`
 }
+
+test "three fragments are refused exactly when they form a cycle, and its includes are shown" {
+  links = each(0..512)
+  var source = "", includes = List<(Int, Int)>()
+  for from in 0..3 {
+    source += "\{\{#fragment f{from}}}"
+    for to in 0..3 {
+      if (links >> (from * 3 + to)) & 1 == 1 {
+        source += "\{\{> f{to}}}"
+        includes.push((from, to))
+      }
+    }
+
+    source += `{{/fragment}}`
+  }
+
+  // Among three fragments, three includes in a row have to pass one of them twice.
+  has_cycle = includes.any(a => includes.any(b => a.1 == b.0 and includes.any(c => b.1 == c.0)))
+  _ = parse(source) catch problem {
+    expect has_cycle and problem.kind == :bad_fragment
+    shown = problem.labels.map(
+      label => (
+        source[..label.span.start].count("#fragment") - 1,
+        source[label.span.start..label.span.end].trim_prefix(`{{> f`).trim_suffix("}}").to_int(),
+      )
+    )
+
+    for i, (_, to) in shown { expect to == shown[(i + 1) % shown.size].0 }
+    return
+  }
+
+  expect not has_cycle
+}
