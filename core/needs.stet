@@ -1,6 +1,7 @@
 // Every path that a template uses, as a tree of slots that mirrors the data.
 
 import ./problem { Problem }
+import ./rules { Demand, Route, demand_of }
 import ./shape { Record, Shape }
 import ./span { Span }
 import ./tree { max_nesting }
@@ -15,12 +16,51 @@ internal type Slot {
   internal readonly usage: Usage = Usage.new(),
   children: Map<Step, SlotId> = Map(),
   origin: (SlotId, Step)? = none,
-  depth: Int = 0,
+  internal readonly depth: Int = 0,
+  internal readonly route: ProofOnly<Route>,
 }
 
-pub type Needs { internal readonly slots: List<Slot> }
+pub type Needs {
+  internal readonly slots: List<Slot>,
+  internal readonly ids: ProofOnly<SpecMap<Route, SlotId>>,
+  internal readonly demands: ProofOnly<List<Demand>>,
+}
+  // The slots are a tree, with one for each route.
+  claim @slots.size > 0 and @slots[0].route == :root and @slots[0].origin is none
+  claim every id: SlotId, slot in @slots {
+    @ids.get(slot.route) == id and 0 <= slot.depth <= max_nesting
+  }
+  claim every route, id in @ids { Int(id) < @slots.size and @slots[id].route == route }
+  claim every id: SlotId, slot in @slots {
+    every step, child in slot.children {
+      Int(child) < @slots.size and @slots[child].origin == (id, step)
+    }
+  }
+  claim every id: SlotId, slot in @slots {
+    Int(id) == 0
+      or slot.origin is some((parent, step))
+        and parent < id
+        and @slots[parent].children.get(step) == id
+        and slot.route == :below(@slots[parent].route, step)
+        and slot.depth == @slots[parent].depth + 1
+  }
 
-internal fn Needs.new() -> Needs { Needs { slots: [Slot {}] } }
+  // Each slot has the uses that were added at its route, and no others.
+  claim every slot in @slots {
+    every use in slot.usage.uses { @demands.has(demand_of(slot.route, use)) }
+  }
+  claim every demand in @demands {
+    @ids.get(demand.route) is some(id)
+      and any use in @slots[id].usage.uses { demand_of(demand.route, use) == demand }
+  }
+
+internal fn Needs.new() -> Needs {
+  Needs {
+    slots: [Slot { route: proof_only(:root) }],
+    ids: proof_only(SpecMap<Route, SlotId>().with_entry(:root, SlotId(0))),
+    demands: proof_only([]),
+  }
+}
 
 // The record that the caller passes to the template. It has no uses of its own.
 internal fn Needs.root(self) -> SlotId { SlotId.at(@slots, 0) }
@@ -32,14 +72,17 @@ internal fn Needs.child(edit self, parent: SlotId, step: Step, span: Span) -> Sl
   depth = @slots[parent].depth + 1
   if depth > max_nesting { fail problem.too_deep(span, "data") }
 
-  @slots.push(Slot { origin: (parent, step), depth })
+  spec route = Route.below(@slots[parent].route, step)
+  @slots.push(Slot { origin: (parent, step), depth, route: proof_only(route) })
   child = SlotId.at(@slots, @slots.size - 1)
+  @ids = proof_only(@ids.with_entry(route, child))
   @slots[parent].children[step] = child
   child
 }
 
 internal fn Needs.add_use(edit self, id: SlotId, use: Use) fails Problem {
   @slots[id].usage.add(use) catch conflict { fail conflict_problem(@path_of(id), conflict) }
+  @demands = proof_only(@demands + [demand_of(@slots[id].route, use)])
 }
 
 fn conflict_problem(path: Str, conflict: Conflict) -> Problem {
@@ -52,8 +95,13 @@ fn conflict_problem(path: Str, conflict: Conflict) -> Problem {
 }
 
 // Spells a path from the root, such as "orders[].total".
-// allow(may-not-terminate): it goes up the slots, whose depth max_nesting limits.
+// allow(deep-input): it goes up the slots, whose depth max_nesting limits.
 internal fn Needs.path_of(self, id: SlotId) -> Text {
+  decreases Int(id)
+
+  claim result == rules.spelled(@slots[id].route)
+  claim terminates
+
   (parent, step) = @slots[id].origin else return ""
   match step {
     :field(name) => if parent == @root() { name } else { "{@path_of(parent)}.{name}" }
@@ -76,14 +124,20 @@ internal fn Needs.item_of(self, id: SlotId) -> SlotId {
 
 pub fn Needs.shape(self) -> Record { @record_of(@root()) }
 
-// allow(may-not-terminate): it goes down the slots, whose depth max_nesting limits.
+// allow(deep-input): it goes down the slots, whose depth max_nesting limits.
 fn Needs.record_of(self, id: SlotId) -> Record {
+  decreases (max_nesting - @slots[id].depth, 0)
+
+  claim terminates
+
   var fields = Map<Text, Shape>()
   for (name, field) in @fields_of(id) { fields[name] = @shape_of(field) }
   Record { fields }
 }
 
 fn Needs.shape_of(self, id: SlotId) -> Shape {
+  decreases (max_nesting - @slots[id].depth, 1)
+
   usage = @slots[id].usage
   shape: Shape = match usage.kind() {
     none => :flag
