@@ -25,6 +25,8 @@ internal fn passed_tests(formula: Formula, outcome: Bool) -> Set<Value> {
 
   // A plain test does guard its value.
   claim if formula is :test_of(value) and outcome { result.has(value) }
+  claim every value: Value { result.has(value) == shows(formula, outcome, value) }
+  claim terminates
 
   match formula {
     :test_of(value) => if outcome { Set.of([value]) } else { Set() }
@@ -50,6 +52,8 @@ fn given_all(operands: [Formula], outcome: Bool) -> Set<Value> {
     }
   }
 
+  claim every value: Value { result.has(value) == any_shows(operands, outcome, value) }
+
   var passed = Set<Value>()
   for operand in operands {
     // Keeping the larger set saves copying a wide condition at each level of its parentheses.
@@ -69,6 +73,8 @@ fn given_one(operands: [Formula], outcome: Bool) -> Set<Value> {
     }
   }
 
+  claim every value: Value { result.has(value) == each_shows(operands, outcome, value) }
+
   var passed = Set<Value>()
   for i, operand in operands {
     shown = passed_tests(operand, outcome)
@@ -86,4 +92,22 @@ spec fn holds(formula: Formula, passing: Set<Value>) -> Bool {
     :all_of(operands) => operands.all(operand => holds(operand, passing))
     :any_of(operands) => operands.any(operand => holds(operand, passing))
   }
+}
+
+// Whether the formula's coming out as `outcome` shows that the value's test has passed.
+internal spec fn shows(formula: Formula, outcome: Bool, value: Value) -> Bool {
+  match (formula, outcome) {
+    (:test_of(tested), _) => outcome and tested == value
+    (:negated(inner), _) => shows(inner, not outcome, value)
+    (:all_of(operands), true) | (:any_of(operands), false) => any_shows(operands, outcome, value)
+    (:all_of(operands), false) | (:any_of(operands), true) => each_shows(operands, outcome, value)
+  }
+}
+
+spec fn any_shows(operands: [Formula], outcome: Bool, value: Value) -> Bool {
+  any operand in operands { shows(operand, outcome, value) }
+}
+
+spec fn each_shows(operands: [Formula], outcome: Bool, value: Value) -> Bool {
+  operands.size > 0 and every operand in operands { shows(operand, outcome, value) }
 }
