@@ -9,6 +9,7 @@ import ./core/infer
 import ./core/needs { Needs }
 import ./core/parser
 import ./core/problem
+import ./core/rules
 import ./core/shape
 import ./core/span
 import ./core/tree
@@ -43,6 +44,10 @@ pub type Template { pub readonly tree: List<Node>, pub readonly shape: Record, n
 // size counts against `max_included_bytes` each time that it's included.
 pub fn analyze(source: Str, max_included_bytes: Size = 1_000_000) -> Template fails Problem {
   claim if succeeds { parser.keeps_text(source, result.tree) }
+  claim if succeeds { rules.have_no_conflict(rules.demands_of(result.tree)) }
+  claim if parser.parse(source) returns nodes {
+    if fails Problem(refusal) { rules.is_true_of(refusal, rules.demands_of(nodes)) }
+  }
 
   nodes = parser.parse(source)
   needs = infer.needs_of(nodes, max_included_bytes)

@@ -3,8 +3,8 @@
 import ./needs { SlotId }
 
 // One value at the time of rendering. Two nested loops over a list share its item's slot, but a
-// test of one's item says nothing about the other's. So `origin` numbers the loop whose item the
-// value is a part of, and is 0 outside any item.
+// test of one's item says nothing about the other's. So `origin` is the depth of the loop whose
+// item the value is a part of, and is 0 outside any item.
 internal data Value { slot: SlotId, origin: Int }
 
 // A condition with its paths looked up, since two paths may stand for one value.

@@ -1,136 +1,265 @@
 // Walks a tree, and records each use of a path against the data that it stands for.
+//
+// The walker changes its variables and guards in place. Each `scope` is what rules.stet says that
+// they are at that point. It's only there for the proofs, and costs nothing.
+
+part infer_proofs
 
 import ./fragments { Fragments, are_matched, is_matched }
 import ./guards { Formula, Value }
 import ./needs { Needs }
 import ./problem { Problem }
+import ./rules { Demand, Place, Scope, Variables }
 import ./span { Span }
-import ./tree { Choice, Condition, DataPath, Include, Loop, Node, max_nesting }
+import ./tree { Branch, Choice, Condition, DataPath, Include, Loop, Node, max_nesting }
 import ./usage { Role, Use }
 
 type Walker {
   fragments: read Fragments,
   max_included_bytes: Size,
   needs: Needs,
-  included_bytes: Int = 0,
+  included_bytes: Size = 0,
   included_at: Span? = none,
   depth: Int = 0,                       // Counts the blocks and includes around this point.
   variables: Map<Text, Value> = Map(),  // Any other name is a field of the root.
-  loops_seen: Int = 0,
   uses_seen: Int = 0,
   guarded: Set<Value> = Set(),    // The values whose tests have passed on the way here.
   guard_order: List<Value> = [],  // The same values, so that the newest can be dropped.
 }
+  claim every value: Value {
+    @guard_order.count_of(value) == if @guarded.has(value) { 1 } else { 0 }
+  }
 
 pub fn needs_of(nodes: [Node], max_included_bytes: Size) -> Needs fails Problem {
+  claim if succeeds { result.demands == rules.demands_of(nodes) }
+  claim if succeeds { rules.have_no_conflict(result.demands) }
+  claim if fails Problem(problem) { rules.is_true_of(problem, rules.demands_of(nodes)) }
+  claim terminates
+
   defined = fragments.collect(nodes)
   var walker = Walker { fragments: defined, max_included_bytes, needs: Needs.new() }
-  walker.walk(nodes)
+  walker.walk(nodes, proof_only(rules.top_scope(nodes)))
   take walker.needs
 }
 
-// allow(may-not-terminate): each cycle passes walk_inside, which stops at max_nesting.
-fn Walker.walk(edit self, nodes: [Node]) fails Problem {
-  proved require are_matched(@fragments.tree, nodes)
+// allow(deep-input): each cycle passes walk_inside, which stops at max_nesting.
+fn Walker.walk(edit self, nodes: [Node], scope: ProofOnly<Scope>) fails Problem {
+  spec demands = old @needs.demands + rules.in_nodes(nodes, scope)
 
-  for node in nodes {
+  proved require @is_in(scope) and are_matched(scope.tree, nodes)
+  decreases (max_nesting - @depth, 3)
+
+  claim if succeeds { @is_back_in(scope, old self) and @needs.demands == demands }
+  claim if fails Problem(problem) { rules.is_true_of(problem, demands) }
+  claim terminates
+
+  for i, node in nodes {
+    invariant @is_back_in(scope, old self)
+    invariant @needs.demands + rules.in_nodes(nodes[i..], scope) == demands
+
     match node {
       :literal(_) | :comment(_) | :fragment(_) => {}
-      :variable(variable) => _ = @use_path(variable.path, :printed)
-      :each(each) => @walk_loop(each)
-      :choice(choice) => @walk_choice(choice)
-      :include(include) => @walk_include(include)
+      :variable(variable) => _ = @use_path(variable.path, :printed, scope)
+      :each(each) => @walk_loop(each, scope)
+      :choice(choice) => @walk_choice(choice, scope)
+      :include(include) => @walk_include(include, scope)
     }
   }
 }
 
-fn Walker.walk_inside(edit self, tag: Span, nodes: [Node]) fails Problem {
-  proved require are_matched(@fragments.tree, nodes)
+fn Walker.walk_inside(edit self, tag: Span, nodes: [Node], scope: ProofOnly<Scope>) fails Problem {
+  spec demands = old @needs.demands + rules.in_block(nodes, scope)
+
+  proved require @is_in(scope) and are_matched(scope.tree, nodes)
+  decreases (max_nesting - @depth, 0)
+
+  claim if succeeds { @is_back_in(scope, old self) and @needs.demands == demands }
+  claim if fails Problem(problem) { rules.is_true_of(problem, demands) }
+  claim if scope.depth >= max_nesting { fails }
 
   if @depth >= max_nesting { fail problem.too_deep(tag, "blocks and includes") }
 
   @depth += 1
-  @walk(nodes)
+  @walk(nodes, proof_only(scope.deeper()))
   @depth -= 1
 }
 
 // A fragment is walked again for each include, since its arguments and guards may differ.
-fn Walker.walk_include(edit self, include: Include) fails Problem {
-  proved require is_matched(@fragments.tree, include)
+fn Walker.walk_include(edit self, include: Include, scope: ProofOnly<Scope>) fails Problem {
+  spec demands = old @needs.demands + rules.in_include(include, scope)
+
+  proved require @is_in(scope) and is_matched(scope.tree, include)
+  decreases (max_nesting - @depth, 2)
+
+  claim if succeeds { @is_back_in(scope, old self) and @needs.demands == demands }
+  claim if fails Problem(problem) { rules.is_true_of(problem, demands) }
 
   fragment = @fragments.target_of(include)
-  @included_bytes += fragment.size
-  if @included_bytes > @max_included_bytes {
+  if fragment.size > @max_included_bytes - @included_bytes {
     message =
       "the included fragments add up to more than {@max_included_bytes} bytes (max_included_bytes)"
     fail problem.at(@included_at else include.tag, :too_large, message)
   }
 
-  var parameters = Map<Text, Value>()
-  for i, name in fragment.parameters { parameters[name] = @use_path(include.arguments[i], :passed) }
-
+  @included_bytes += fragment.size
+  parameters = @pass_arguments(fragment.parameters, include.arguments, scope)
   outer_variables = replace(edit @variables, parameters)
   outer_include = @included_at
   @included_at = outer_include else include.tag
-  @walk_inside(include.tag, fragment.body)
+  @walk_inside(
+    include.tag,
+    fragment.body,
+    proof_only(scope.in_fragment(fragment.parameters, include)),
+  )
   @included_at = outer_include
   @variables = outer_variables
 }
 
-fn Walker.walk_loop(edit self, each: Loop) fails Problem {
-  proved require are_matched(@fragments.tree, each.body + each.otherwise)
+// Returns the value that each parameter stands for.
+fn Walker.pass_arguments(
+  edit self,
+  names: [Text],
+  arguments: [DataPath],
+  scope: ProofOnly<Scope>,
+) -> Map<Text, Value> fails Problem {
+  spec demands = old @needs.demands + rules.in_arguments(arguments, scope)
 
-  list = @use_path(each.list, :looped)
-  @loops_seen += 1
-  item = Value { slot: @needs.child(list.slot, :item, each.list.span), origin: @loops_seen }
+  proved require @is_in(scope) and names.size == arguments.size
+
+  claim if succeeds { @is_back_in(scope, old self) and @needs.demands == demands }
+  claim if succeeds {
+    are_variables(@needs, result, rules.bound(names, arguments, names.size, scope.variables))
+  }
+
+  claim if fails Problem(problem) { rules.is_true_of(problem, demands) }
+
+  var parameters = Map<Text, Value>()
+  for i, name in names {
+    invariant @is_back_in(scope, old self)
+    invariant @needs.demands + rules.in_arguments(arguments[i..], scope) == demands
+    invariant are_variables(@needs, parameters, rules.bound(names, arguments, i, scope.variables))
+
+    parameters[name] = @use_path(arguments[i], :passed, scope)
+  }
+
+  parameters
+}
+
+fn Walker.walk_loop(edit self, each: Loop, scope: ProofOnly<Scope>) fails Problem {
+  spec demands = old @needs.demands + rules.in_loop(each, scope)
+
+  proved require @is_in(scope)
+    and are_matched(scope.tree, each.body)
+    and are_matched(scope.tree, each.otherwise)
+  decreases (max_nesting - @depth, 2)
+
+  claim if succeeds { @is_back_in(scope, old self) and @needs.demands == demands }
+  claim if fails Problem(problem) { rules.is_true_of(problem, demands) }
+
+  list = @use_path(each.list, :looped, scope)
+  item = Value { slot: @needs.child(list.slot, :item, each.list.span), origin: @depth + 1 }
 
   shadowed = @variables.swap_remove(each.variable)
   @variables[each.variable] = item
-  @walk_inside(each.tag, each.body)
+  @walk_inside(each.tag, each.body, proof_only(scope.in_body_of(each)))
   _ = @variables.swap_remove(each.variable)
   if shadowed is some(outer) { @variables[each.variable] = outer }
 
-  @walk_inside(each.tag, each.otherwise)
+  @walk_inside(each.tag, each.otherwise, scope)
 }
 
 // A branch is reached when its condition holds and all those before it have failed.
-fn Walker.walk_choice(edit self, choice: Choice) fails Problem {
-  proved require every branch in choice.branches { are_matched(@fragments.tree, branch.body) }
-  proved require are_matched(@fragments.tree, choice.otherwise)
+fn Walker.walk_choice(edit self, choice: Choice, scope: ProofOnly<Scope>) fails Problem {
+  spec demands = old @needs.demands + rules.in_branches(choice.branches, choice.otherwise, scope)
+
+  proved require @is_in(scope) and are_matched(scope.tree, choice.otherwise)
+  proved require every branch in choice.branches { are_matched(scope.tree, branch.body) }
+  decreases (max_nesting - @depth, 2)
+
+  claim if succeeds { @is_back_in(scope, old self) and @needs.demands == demands }
+  claim if fails Problem(problem) { rules.is_true_of(problem, demands) }
 
   outside = @guard_order.size
-  for branch in choice.branches {
-    formula = @walk_condition(branch.condition)
+  spec var inner: Scope = scope
+  for i, branch in choice.branches {
+    invariant @is_in(inner) and @has_only_added_guards(old self)
+    invariant identical(inner, Scope { ..scope, outcomes: inner.outcomes })
+    invariant @needs.demands + rules.in_branches(choice.branches[i..], choice.otherwise, inner)
+      == demands
 
-    before_branch = @guard_order.size
-    @assume(formula, true)
-    @walk_inside(branch.tag, branch.body)
-    @drop_guards(before_branch)
-
-    @assume(formula, false)
+    formula = @walk_condition(branch.condition, proof_only(inner))
+    @walk_branch(branch, formula, proof_only(inner))
+    @assume(formula, false, proof_only(branch.condition), proof_only(inner))
+    spec inner = inner.given(branch.condition, false)
   }
 
-  @walk_inside(choice.branches[0].tag, choice.otherwise)
+  @walk_inside(choice.branches[0].tag, choice.otherwise, proof_only(inner))
   @drop_guards(outside)
 }
 
-fn Walker.walk_condition(edit self, condition: Condition) -> Formula fails Problem {
+fn Walker.walk_branch(edit self, branch: Branch, formula: Formula, scope: ProofOnly<Scope>)
+    fails Problem {
+  spec demands =
+    old @needs.demands + rules.in_block(branch.body, scope.given(branch.condition, true))
+
+  proved require @is_in(scope) and are_matched(scope.tree, branch.body)
+  proved require is_formula_of(@needs, formula, branch.condition, scope.variables)
+  decreases (max_nesting - @depth, 1)
+
+  claim if succeeds { @is_back_in(scope, old self) and @needs.demands == demands }
+  claim if fails Problem(problem) { rules.is_true_of(problem, demands) }
+
+  outside = @guard_order.size
+  @assume(formula, true, proof_only(branch.condition), scope)
+  @walk_inside(branch.tag, branch.body, proof_only(scope.given(branch.condition, true)))
+  @drop_guards(outside)
+}
+
+fn Walker.walk_condition(edit self, condition: Condition, scope: ProofOnly<Scope>) -> Formula
+    fails Problem {
+  spec demands = old @needs.demands + rules.in_condition(condition, scope)
+
+  proved require @is_in(scope)
+
+  claim if succeeds { @is_back_in(scope, old self) and @needs.demands == demands }
+  claim if succeeds { is_formula_of(@needs, result, condition, scope.variables) }
+  claim if fails Problem(problem) { rules.is_true_of(problem, demands) }
+
   match condition {
-    :test_of(path) => :test_of(@use_path(path, :tested))
-    :negated(inner) => :negated(@walk_condition(inner))
-    :all_of(operands) => :all_of(@walk_operands(operands, true))
-    :any_of(operands) => :any_of(@walk_operands(operands, false))
+    :test_of(path) => :test_of(@use_path(path, :tested, scope))
+    :negated(inner) => :negated(@walk_condition(inner, scope))
+    :all_of(operands) => :all_of(@walk_operands(operands, true, scope))
+    :any_of(operands) => :any_of(@walk_operands(operands, false, scope))
   }
 }
 
 // An operand is only evaluated if all those before it came out as `continues_on`.
-fn Walker.walk_operands(edit self, operands: [Condition], continues_on: Bool) -> List<Formula>
-    fails Problem {
+fn Walker.walk_operands(
+  edit self,
+  operands: [Condition],
+  continues_on: Bool,
+  scope: ProofOnly<Scope>,
+) -> List<Formula> fails Problem {
+  spec demands = old @needs.demands + rules.in_operands(operands, continues_on, scope)
+
+  proved require @is_in(scope)
+
+  claim if succeeds { @is_back_in(scope, old self) and @needs.demands == demands }
+  claim if succeeds { are_formulas_of(@needs, result, operands, scope.variables) }
+  claim if fails Problem(problem) { rules.is_true_of(problem, demands) }
+
   outside = @guard_order.size
   var formulas = List<Formula>()
-  for operand in operands {
-    formula = @walk_condition(operand)
-    @assume(formula, continues_on)
+  spec var inner: Scope = scope
+  for i, operand in operands {
+    invariant @is_in(inner) and @has_only_added_guards(old self)
+    invariant identical(inner, Scope { ..scope, outcomes: inner.outcomes })
+    invariant @needs.demands + rules.in_operands(operands[i..], continues_on, inner) == demands
+    invariant are_formulas_of(@needs, formulas, operands[..i], scope.variables)
+
+    formula = @walk_condition(operand, proof_only(inner))
+    @assume(formula, continues_on, proof_only(operand), proof_only(inner))
+    spec inner = inner.given(operand, continues_on)
     formulas.push(formula)
   }
 
@@ -138,8 +267,44 @@ fn Walker.walk_operands(edit self, operands: [Condition], continues_on: Bool) ->
   formulas
 }
 
-fn Walker.assume(edit self, formula: Formula, outcome: Bool) {
-  for value in guards.passed_tests(formula, outcome) {
+fn Walker.assume(
+  edit self,
+  formula: Formula,
+  outcome: Bool,
+  condition: ProofOnly<Condition>,
+  scope: ProofOnly<Scope>,
+) {
+  proved require @is_in(scope) and is_formula_of(@needs, formula, condition, scope.variables)
+
+  claim @is_in(scope.given(condition, outcome)) and (old @guard_order).is_prefix_of(@guard_order)
+
+  @add_guards(guards.passed_tests(formula, outcome))
+
+  prove every value: Value {
+    guards.shows(formula, outcome, value)
+      == (@needs.has(value.slot)
+        and rules.shows(condition, scope.variables, outcome, place_of(@needs, value)))
+  } by {
+    shows_alike(@needs, formula, condition, scope.variables, outcome, value)
+  }
+
+  prove every place: Place {
+    if rules.shows(condition, scope.variables, outcome, place) {
+      any value: Value { stands_for(@needs, value, place) }
+    }
+  } by {
+    shown_has_value(@needs, formula, condition, scope.variables, outcome, place)
+  }
+}
+
+fn Walker.add_guards(edit self, values: Set<Value>) {
+  claim every value: Value {
+    @guard_order.has(value) == ((old @guard_order).has(value) or values.has(value))
+  }
+
+  claim (old @guard_order).is_prefix_of(@guard_order)
+
+  for value in values {
     if not @guarded.has(value) {
       @guarded.add(value)
       @guard_order.push(value)
@@ -148,26 +313,66 @@ fn Walker.assume(edit self, formula: Formula, outcome: Bool) {
 }
 
 fn Walker.drop_guards(edit self, kept: Size) {
-  for value in @guard_order.split_off(kept) { _ = @guarded.swap_remove(value) }
+  proved require kept <= @guard_order.size
+
+  claim @guard_order == (old @guard_order)[..kept]
+
+  while @guard_order.size > kept and @guard_order.pop() is some(value) {
+    _ = @guarded.swap_remove(value)
+  }
 }
 
 // Records a use of the path, and of each record on the way to it.
-fn Walker.use_path(edit self, path: DataPath, role: Role) -> Value fails Problem {
+fn Walker.use_path(edit self, path: DataPath, role: Role, scope: ProofOnly<Scope>) -> Value
+    fails Problem {
+  spec demands = old @needs.demands + rules.in_path(path, role, scope)
+
+  proved require @is_in(scope)
+
+  claim if succeeds { @is_back_in(scope, old self) and @needs.demands == demands }
+  claim if succeeds {
+    stands_for(@needs, result, rules.place_of(path, scope.variables))
+  }
+
+  claim if fails Problem(problem) { rules.is_true_of(problem, demands) }
+
   first = path.names[0]
   var span = Span { ..path.span, end: path.span.start + first.size }
   var value = @variables.get(first)
     else Value { slot: @needs.child(@needs.root(), :field(first), span), origin: 0 }
-  for name in path.names[1..] {
-    @add_use(value, :opened, span)
+  for i, name in path.names[1..] {
+    invariant @is_back_in(scope, old self)
+    invariant @needs.demands + rules.in_path_from(path, i, role, scope) == demands
+    invariant stands_for(@needs, value, rules.place_at(path.names, i, scope.variables))
+    invariant rules.spot_of(span) == rules.demand_at(path, i, role, scope).spot
+
+    @add_use(value, :opened, span, scope)
     span.end += ".".size + name.size
     value.slot = @needs.child(value.slot, :field(name), span)
   }
 
-  @add_use(value, role, span)
+  @add_use(value, role, span, scope)
   value
 }
 
-fn Walker.add_use(edit self, value: Value, role: Role, span: Span) fails Problem {
+fn Walker.add_use(edit self, value: Value, role: Role, span: Span, scope: ProofOnly<Scope>)
+    fails Problem {
+  spec place = place_of(old @needs, value)
+  spec demands = old @needs.demands + [
+    Demand {
+      route: place.route,
+      role,
+      spot: rules.spot_of(span),
+      included_at: scope.included_at,
+      is_guarded: scope.guards(place),
+    },
+  ]
+
+  proved require @is_in(scope) and @needs.has(value.slot)
+
+  claim if succeeds { @is_back_in(scope, old self) and @needs.demands == demands }
+  claim if fails Problem(problem) { rules.is_true_of(problem, demands) }
+
   @needs.add_use(value.slot, Use {
     role,
     span,

@@ -67,6 +67,15 @@ internal fn Needs.root(self) -> SlotId { SlotId.at(@slots, 0) }
 
 // Finds a slot's child, or adds it. `span` is the place in the template that leads to it.
 internal fn Needs.child(edit self, parent: SlotId, step: Step, span: Span) -> SlotId fails Problem {
+  proved require @has(parent)
+
+  claim if succeeds {
+    @has(result) and @route_of(result) == :below(@route_of(parent), step)
+  }
+
+  claim @extends(old self) and @demands == old @demands
+  claim if fails Problem(problem) { problem.kind == :too_deep }
+
   if @slots[parent].children.get(step) is some(child) { return child }
 
   depth = @slots[parent].depth + 1
@@ -81,6 +90,14 @@ internal fn Needs.child(edit self, parent: SlotId, step: Step, span: Span) -> Sl
 }
 
 internal fn Needs.add_use(edit self, id: SlotId, use: Use) fails Problem {
+  spec demands = old @demands + [demand_of((old self).route_of(id), use)]
+
+  proved require @has(id)
+
+  claim @extends(old self)
+  claim if succeeds { @demands == demands }
+  claim if fails Problem(problem) { rules.is_true_of(problem, demands) }
+
   @slots[id].usage.add(use) catch conflict { fail conflict_problem(@path_of(id), conflict) }
   @demands = proof_only(@demands + [demand_of(@slots[id].route, use)])
 }
@@ -147,4 +164,15 @@ fn Needs.shape_of(self, id: SlotId) -> Shape {
   }
 
   if usage.is_optional() { :optional(shape) } else { shape }
+}
+
+internal spec fn Needs.has(self, id: SlotId) -> Bool { Int(id) < @slots.size }
+
+internal spec fn Needs.route_of(self, id: SlotId) -> Route { @slots.get(Int(id))?.route else :root }
+
+// The slots that it had before still stand for the same routes.
+internal spec fn Needs.extends(self, before: Needs) -> Bool {
+  @slots.size >= before.slots.size and every id: SlotId {
+    if before.has(id) { @route_of(id) == before.route_of(id) }
+  }
 }

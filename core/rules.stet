@@ -1,26 +1,269 @@
 // What a template needs of its data, said plainly. Only claims use this, and none of it is built.
 
+import ./fragments { definition }
 import ./needs { Step }
+import ./problem { Label, Problem }
 import ./span { Span }
+import ./tree { Branch, Condition, DataPath, Include, Loop, Node, max_nesting }
 import ./usage { Role, Use }
 
 // A path from the root of the data, such as orders[].total.
 internal spec type Route = root | below(Route, Step)
 
+// A Span whose numbers have no limit.
+internal spec data Spot { start: Int, end: Int, line: Int, column: Int }
+
 // One use of the data at a route.
-internal spec data Demand {
-  route: Route,
-  role: Role,
-  span: Span,
+pub spec data Demand { route: Route, role: Role, spot: Spot, included_at: Span?, is_guarded: Bool }
+
+// One value at the time of rendering. `origin` is the depth of the loop whose item it's a part of.
+internal spec data Place { route: Route, origin: Int }
+
+internal type Variables = SpecMap<Text, Place>
+
+// How a condition came out, and what the variables in it stood for.
+internal spec data Outcome { condition: Condition, variables: Variables, held: Bool }
+
+// What holds at one point of a template. It's only passed inward, so a variable ends with its
+// loop's body, and an outcome ends with its branch.
+internal spec data Scope {
+  tree: List<Node>,
+  variables: Variables,
+  outcomes: List<Outcome>,
   included_at: Span?,
-  is_guarded: Bool,
+  depth: Int,
+}
+
+// Every use that a template makes of its data, in the order that it reaches them.
+pub spec fn demands_of(tree: [Node]) -> [Demand] { in_nodes(tree, top_scope(tree)) }
+
+internal spec fn top_scope(tree: [Node]) -> Scope {
+  Scope { tree, variables: SpecMap<Text, Place>(), outcomes: [], included_at: none, depth: 0 }
+}
+
+internal spec fn in_nodes(nodes: [Node], scope: Scope) -> [Demand] {
+  decreases (max_nesting - scope.depth, 4, nodes.size)
+
+  first = nodes.first() else return []
+  in_node(first, scope) + in_nodes(nodes[1..], scope)
+}
+
+internal spec fn in_node(node: Node, scope: Scope) -> [Demand] {
+  decreases (max_nesting - scope.depth, 3, 0)
+
+  match node {
+    :literal(_) | :comment(_) | :fragment(_) => []
+    :variable(variable) => in_path(variable.path, :printed, scope)
+    :each(each) => in_loop(each, scope)
+    :choice(choice) => in_branches(choice.branches, choice.otherwise, scope)
+    :include(include) => in_include(include, scope)
+  }
+}
+
+// A template that goes deeper than max_nesting is refused.
+internal spec fn in_block(nodes: [Node], scope: Scope) -> [Demand] {
+  decreases (max_nesting - scope.depth, 0, 0)
+
+  if scope.depth >= max_nesting { [] } else { in_nodes(nodes, scope.deeper()) }
+}
+
+internal spec fn in_loop(each: Loop, scope: Scope) -> [Demand] {
+  decreases (max_nesting - scope.depth, 1, 0)
+
+  in_path(each.list, :looped, scope)
+    + in_block(each.body, scope.in_body_of(each))
+    + in_block(each.otherwise, scope)
+}
+
+internal spec fn in_branches(branches: [Branch], otherwise: [Node], scope: Scope) -> [Demand] {
+  decreases (max_nesting - scope.depth, 1, branches.size)
+
+  branch = branches.first() else return in_block(otherwise, scope)
+  in_condition(branch.condition, scope)
+    + in_block(branch.body, scope.given(branch.condition, true))
+    + in_branches(branches[1..], otherwise, scope.given(branch.condition, false))
+}
+
+internal spec fn in_include(include: Include, scope: Scope) -> [Demand] {
+  decreases (max_nesting - scope.depth, 1, 0)
+
+  fragment = definition(scope.tree, include.name) else return []
+  in_arguments(include.arguments, scope)
+    + in_block(fragment.body, scope.in_fragment(fragment.parameters, include))
+}
+
+internal spec fn in_arguments(arguments: [DataPath], scope: Scope) -> [Demand] {
+  first = arguments.first() else return []
+  in_path(first, :passed, scope) + in_arguments(arguments[1..], scope)
+}
+
+internal spec fn in_condition(condition: Condition, scope: Scope) -> [Demand] {
+  match condition {
+    :test_of(path) => in_path(path, :tested, scope)
+    :negated(inner) => in_condition(inner, scope)
+    :all_of(operands) => in_operands(operands, true, scope)
+    :any_of(operands) => in_operands(operands, false, scope)
+  }
+}
+
+internal spec fn in_operands(operands: [Condition], continues_on: Bool, scope: Scope) -> [Demand] {
+  if operands.is_empty() { return [] }
+  in_condition(operands[0], scope)
+    + in_operands(operands[1..], continues_on, scope.given(operands[0], continues_on))
+}
+
+internal spec fn in_path(path: DataPath, role: Role, scope: Scope) -> [Demand] {
+  in_path_from(path, 0, role, scope)
+}
+
+// The last name is used in `role`, and those before it are opened.
+internal spec fn in_path_from(path: DataPath, at: Int, role: Role, scope: Scope) -> [Demand] {
+  require 0 <= at < path.names.size
+  decreases path.names.size - at
+
+  if at == path.names.size - 1 { return [demand_at(path, at, role, scope)] }
+  [demand_at(path, at, :opened, scope)] + in_path_from(path, at + 1, role, scope)
+}
+
+// The use of the path's names up to and including the one at `at`.
+internal spec fn demand_at(path: DataPath, at: Int, role: Role, scope: Scope) -> Demand {
+  require 0 <= at < path.names.size
+
+  place = place_at(path.names, at, scope.variables)
+  Demand {
+    route: place.route,
+    role,
+    spot: Spot { ..spot_of(path.span), end: path.span.start + size_through(path.names, at) },
+    included_at: scope.included_at,
+    is_guarded: scope.guards(place),
+  }
+}
+
+internal spec fn size_through(names: [Text], at: Int) -> Int {
+  require 0 <= at < names.size
+
+  if at == 0 { names[0].size } else { size_through(names, at - 1) + ".".size + names[at].size }
+}
+
+internal spec fn place_of(path: DataPath, variables: Variables) -> Place {
+  place_at(path.names, path.names.size - 1, variables)
+}
+
+// A first name is a variable if there's one of that name, and otherwise a field of the root.
+internal spec fn place_at(names: [Text], at: Int, variables: Variables) -> Place {
+  require 0 <= at < names.size
+
+  if at == 0 {
+    return variables.get(names[0]) else Place { route: :below(:root, :field(names[0])), origin: 0 }
+  }
+
+  outer = place_at(names, at - 1, variables)
+  Place { route: :below(outer.route, :field(names[at])), origin: outer.origin }
+}
+
+internal spec fn Scope.deeper(self) -> Scope { Scope { ..self, depth: @depth + 1 } }
+
+internal spec fn Scope.in_body_of(self, each: Loop) -> Scope {
+  item = Place { route: :below(place_of(each.list, @variables).route, :item), origin: @depth + 1 }
+  Scope { ..self, variables: @variables.with_entry(each.variable, item) }
+}
+
+// A fragment's only variables are its parameters.
+internal spec fn Scope.in_fragment(self, parameters: [Text], include: Include) -> Scope {
+  Scope {
+    ..self,
+    variables: bound(parameters, include.arguments, parameters.size, @variables),
+    included_at: @included_at else include.tag,
+  }
+}
+
+// What the first `count` parameters stand for.
+internal spec fn bound(
+  parameters: [Text],
+  arguments: [DataPath],
+  count: Int,
+  outer: Variables,
+) -> Variables {
+  if count <= 0 or count > min(parameters.size, arguments.size) { return SpecMap<Text, Place>() }
+  bound(parameters, arguments, count - 1, outer)
+    .with_entry(parameters[count - 1], place_of(arguments[count - 1], outer))
+}
+
+internal spec fn Scope.given(self, condition: Condition, held: Bool) -> Scope {
+  Scope { ..self, outcomes: @outcomes + [Outcome { condition, variables: @variables, held }] }
+}
+
+internal spec fn Scope.guards(self, place: Place) -> Bool { is_shown(@outcomes, place) }
+
+internal spec fn is_shown(outcomes: [Outcome], place: Place) -> Bool {
+  any outcome in outcomes {
+    shows(outcome.condition, outcome.variables, outcome.held, place)
+  }
+}
+
+// Whether the condition's coming out as `held` shows that a test of the place has passed.
+internal spec fn shows(
+  condition: Condition,
+  variables: Variables,
+  held: Bool,
+  place: Place,
+) -> Bool {
+  match (condition, held) {
+    (:test_of(path), _) => held and place_of(path, variables) == place
+    (:negated(inner), _) => shows(inner, variables, not held, place)
+    (:all_of(operands), true) | (:any_of(operands), false) => any operand in operands {
+      shows(operand, variables, held, place)
+    }
+    (:all_of(operands), false) | (:any_of(operands), true) => operands.size > 0
+      and every operand in operands { shows(operand, variables, held, place) }
+  }
+}
+
+// What a condition means, for data in which just the places in `passing` pass their tests.
+spec fn holds(condition: Condition, variables: Variables, passing: SpecSet<Place>) -> Bool {
+  match condition {
+    :test_of(path) => passing.has(place_of(path, variables))
+    :negated(inner) => not holds(inner, variables, passing)
+    :all_of(operands) => operands.all(operand => holds(operand, variables, passing))
+    :any_of(operands) => operands.any(operand => holds(operand, variables, passing))
+  }
+}
+
+// Whatever the data, a use is never called guarded where the test of its value could have failed.
+pub proof fn guards_have_passed(scope: Scope, place: Place, passing: SpecSet<Place>) {
+  require every outcome in scope.outcomes {
+    holds(outcome.condition, outcome.variables, passing) == outcome.held
+  }
+
+  claim if scope.guards(place) { passing.has(place) }
+
+  prove every outcome in scope.outcomes {
+    if shows(outcome.condition, outcome.variables, outcome.held, place) { passing.has(place) }
+  } by {
+    shown_has_passed(outcome.condition, outcome.variables, place, passing)
+  }
+}
+
+proof fn shown_has_passed(
+  condition: Condition,
+  variables: Variables,
+  place: Place,
+  passing: SpecSet<Place>,
+) {
+  claim if shows(condition, variables, holds(condition, variables, passing), place) {
+    passing.has(place)
+  }
+}
+
+internal spec fn spot_of(span: Span) -> Spot {
+  Spot { start: span.start, end: span.end, line: span.line, column: span.column }
 }
 
 internal spec fn demand_of(route: Route, use: Use) -> Demand {
   Demand {
     route,
     role: use.role,
-    span: use.span,
+    spot: spot_of(use.span),
     included_at: use.included_at,
     is_guarded: use.is_guarded,
   }
@@ -33,4 +276,38 @@ internal spec fn spelled(route: Route) -> [u8] {
     :below(parent, :field(name)) => spelled(parent) + ['.'] + name.bytes
     :below(parent, :item) => spelled(parent) + ['[', ']']
   }
+}
+
+// A template that parses can only be refused for its fragments, a limit or a conflict. A conflict
+// shows two of its uses of one path, which need different kinds.
+pub spec fn is_true_of(problem: Problem, demands: [Demand]) -> Bool {
+  problem.kind is :bad_fragment | :too_deep | :too_large
+    or problem.kind == :conflict and any earlier in demands {
+      any later in demands { shows_both(problem, earlier, later) }
+    }
+}
+
+pub spec fn have_no_conflict(demands: [Demand]) -> Bool {
+  every a in demands {
+    every b in demands { not are_in_conflict(a, b) }
+  }
+}
+
+internal spec fn shows_both(problem: Problem, earlier: Demand, later: Demand) -> Bool {
+  are_in_conflict(earlier, later)
+    and problem.path is some(path)
+    and path.bytes == spelled(later.route)
+    and problem.labels.size == 2
+    and points_at(problem.labels[0], earlier)
+    and points_at(problem.labels[1], later)
+}
+
+internal spec fn are_in_conflict(a: Demand, b: Demand) -> Bool {
+  a.route == b.route and usage.clash(a.role, b.role)
+}
+
+internal spec fn points_at(label: Label, demand: Demand) -> Bool {
+  spot_of(label.span) == demand.spot
+    and label.included_at == demand.included_at
+    and label.note == demand.role.note
 }

@@ -77,6 +77,6 @@ pub fn Usage.is_optional(self) -> Bool {
 }
 
 // This is written without the table of roles, so that it checks the table too.
-spec fn clash(a: Role, b: Role) -> Bool {
+pub spec fn clash(a: Role, b: Role) -> Bool {
   a != b and a is :printed | :looped | :opened and b is :printed | :looped | :opened
 }

@@ -1,0 +1,143 @@
+// How the walker's state stands for a Scope.
+
+part of infer
+
+spec fn Walker.is_in(self, scope: Scope) -> Bool {
+  @fragments.tree == scope.tree
+    and 0 <= @depth <= max_nesting
+    and @depth == scope.depth
+    and @included_at == scope.included_at
+    and are_variables(@needs, @variables, scope.variables)
+    and are_guards(@needs, @guard_order, scope.outcomes)
+}
+
+// It has the guards that it had before, and no others.
+spec fn Walker.is_back_in(self, scope: Scope, before: Walker) -> Bool {
+  @is_in(scope) and @needs.extends(before.needs) and @guard_order == before.guard_order
+}
+
+spec fn Walker.has_only_added_guards(self, before: Walker) -> Bool {
+  @needs.extends(before.needs) and before.guard_order.is_prefix_of(@guard_order)
+}
+
+spec fn place_of(needs: Needs, value: Value) -> Place {
+  Place { route: needs.route_of(value.slot), origin: value.origin }
+}
+
+spec fn stands_for(needs: Needs, value: Value, place: Place) -> Bool {
+  needs.has(value.slot) and place_of(needs, value) == place
+}
+
+spec fn are_variables(needs: Needs, values: Map<Text, Value>, variables: Variables) -> Bool {
+  every name: Text {
+    match (values.get(name), variables.get(name)) {
+      (some(value), some(place)) => stands_for(needs, value, place)
+      (none, none) => true
+      else => false
+    }
+  }
+}
+
+spec fn are_guards(needs: Needs, values: [Value], outcomes: [rules.Outcome]) -> Bool {
+  every value in values {
+    needs.has(value.slot) and rules.is_shown(outcomes, place_of(needs, value))
+  }
+    and every place: Place {
+      if rules.is_shown(outcomes, place) {
+        any value in values { place_of(needs, value) == place }
+      }
+    }
+}
+
+spec fn is_formula_of(
+  needs: Needs,
+  formula: Formula,
+  condition: Condition,
+  variables: Variables,
+) -> Bool {
+  match (formula, condition) {
+    (:test_of(value), :test_of(path)) => stands_for(needs, value, rules.place_of(path, variables))
+    (:negated(inner), :negated(operand)) => is_formula_of(needs, inner, operand, variables)
+    (:all_of(formulas), :all_of(operands)) | (:any_of(formulas), :any_of(operands)) =>
+      are_formulas_of(needs, formulas, operands, variables)
+    else => false
+  }
+}
+
+spec fn are_formulas_of(
+  needs: Needs,
+  formulas: [Formula],
+  operands: [Condition],
+  variables: Variables,
+) -> Bool {
+  formulas.size == operands.size
+    and every i in 0..formulas.size { is_formula_of(needs, formulas[i], operands[i], variables) }
+}
+
+// A formula goes on standing for its condition as slots are added.
+proof fn formula_lasts(
+  before: Needs,
+  after: Needs,
+  formula: Formula,
+  condition: Condition,
+  variables: Variables,
+) {
+  about after.extends(before), is_formula_of(before, formula, condition, variables)
+  claim if after.extends(before) and is_formula_of(before, formula, condition, variables) {
+    is_formula_of(after, formula, condition, variables)
+  }
+}
+
+proof fn shows_alike(
+  needs: Needs,
+  formula: Formula,
+  condition: Condition,
+  variables: Variables,
+  held: Bool,
+  value: Value,
+) {
+  require is_formula_of(needs, formula, condition, variables)
+
+  claim guards.shows(formula, held, value)
+    == (needs.has(value.slot) and rules.shows(condition, variables, held, place_of(needs, value)))
+
+  match (formula, condition) {
+    (:negated(inner), :negated(operand)) =>
+      shows_alike(needs, inner, operand, variables, not held, value)
+    (:all_of(formulas), :all_of(operands)) | (:any_of(formulas), :any_of(operands)) => {
+      prove every i in 0..formulas.size {
+        guards.shows(formulas[i], held, value)
+          == (needs.has(value.slot)
+            and rules.shows(operands[i], variables, held, place_of(needs, value)))
+      } by {
+        shows_alike(needs, formulas[i], operands[i], variables, held, value)
+      }
+    }
+    else => {}
+  }
+}
+
+proof fn shown_has_value(
+  needs: Needs,
+  formula: Formula,
+  condition: Condition,
+  variables: Variables,
+  held: Bool,
+  place: Place,
+) {
+  require is_formula_of(needs, formula, condition, variables)
+    and rules.shows(condition, variables, held, place)
+
+  claim any value: Value { stands_for(needs, value, place) }
+
+  match (formula, condition) {
+    (:negated(inner), :negated(operand)) =>
+      shown_has_value(needs, inner, operand, variables, not held, place)
+    (:all_of(formulas), :all_of(operands)) | (:any_of(formulas), :any_of(operands)) => {
+      if operands.find_where(operand => rules.shows(operand, variables, held, place)) is some(i) {
+        shown_has_value(needs, formulas[i], operands[i], variables, held, place)
+      }
+    }
+    else => {}
+  }
+}
