@@ -37,6 +37,8 @@ pub type Label = problem.Label
 
 // A template that has no mistakes of its own, and the shape of the data that it needs.
 pub type Template { pub readonly tree: List<Node>, pub readonly shape: Record, needs: Needs }
+  claim rules.is_shape_of(@shape, rules.demands_of(@tree))
+  claim @needs.is_settled() and @needs.demands == rules.demands_of(@tree)
 
 // Parses a template and works out its shape, or fails with one of its mistakes.
 //

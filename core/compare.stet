@@ -3,6 +3,7 @@
 import ./needs { Needs, SlotId }
 import ./problem { Problem, ProblemKind }
 import ./shape { Record, Shape }
+import ./tree { max_nesting }
 import ./usage { Kind, Usage, Use }
 
 // What's provided at one path. A flag has no kind.
@@ -20,6 +21,8 @@ data Finding { problem: Problem, first_use: Int }
 
 // Returns one problem for each path that disagrees, in the order that the template reaches them.
 pub fn disagreements(needs: Needs, provided: Record) -> List<Problem> {
+  proved require needs.is_settled()
+
   var findings = List<Finding>()
   compare_fields(needs, needs.root(), provided, edit findings)
   findings.sort_by(finding => finding.first_use)
@@ -29,8 +32,13 @@ pub fn disagreements(needs: Needs, provided: Record) -> List<Problem> {
   problems
 }
 
-// allow(may-not-terminate): it goes down the slots, whose depth max_nesting limits.
+// allow(deep-input): it goes down the slots, whose depth max_nesting limits.
 fn compare_fields(needs: Needs, id: SlotId, provided: Record, edit findings: List<Finding>) {
+  proved require needs.is_settled() and needs.is_record(id)
+  decreases (max_nesting - needs.slots[id].depth, 0)
+
+  claim terminates
+
   for (name, field) in needs.fields_of(id) {
     compare(needs, field, provided.fields.get(name), edit findings)
   }
@@ -38,6 +46,9 @@ fn compare_fields(needs: Needs, id: SlotId, provided: Record, edit findings: Lis
 
 // Nothing is reported below a path that's missing or of the wrong kind, since it would only repeat.
 fn compare(needs: Needs, id: SlotId, provided: read Shape?, edit findings: List<Finding>) {
+  proved require needs.is_settled() and needs.has(id)
+  decreases (max_nesting - needs.slots[id].depth, 1)
+
   usage = needs.slots[id].usage
   offer = provided.map(shape => offer_of(shape))
   if mismatch(usage, offer) is some(found) {

@@ -32,7 +32,10 @@ type Walker {
 
 pub fn needs_of(nodes: [Node], max_included_bytes: Size) -> Needs fails Problem {
   claim if succeeds { result.demands == rules.demands_of(nodes) }
-  claim if succeeds { rules.have_no_conflict(result.demands) }
+  claim if succeeds {
+    rules.have_no_conflict(result.demands) and result.is_settled()
+  }
+
   claim if fails Problem(problem) { rules.is_true_of(problem, rules.demands_of(nodes)) }
   claim terminates
 
@@ -329,7 +332,11 @@ fn Walker.use_path(edit self, path: DataPath, role: Role, scope: ProofOnly<Scope
 
   proved require @is_in(scope)
 
-  claim if succeeds { @is_back_in(scope, old self) and @needs.demands == demands }
+  claim if succeeds {
+    @has_stayed_in(scope, old self) and @needs.demands == demands
+  }
+
+  claim if succeeds { has_used(@needs, result, role) }
   claim if succeeds {
     stands_for(@needs, result, rules.place_of(path, scope.variables))
   }
@@ -341,7 +348,8 @@ fn Walker.use_path(edit self, path: DataPath, role: Role, scope: ProofOnly<Scope
   var value = @variables.get(first)
     else Value { slot: @needs.child(@needs.root(), :field(first), span), origin: 0 }
   for i, name in path.names[1..] {
-    invariant @is_back_in(scope, old self)
+    invariant @has_stayed_in(scope, old self)
+    invariant @needs.are_fields_used(value.slot) and @needs.have_lists_items(none)
     invariant @needs.demands + rules.in_path_from(path, i, role, scope) == demands
     invariant stands_for(@needs, value, rules.place_at(path.names, i, scope.variables))
     invariant rules.spot_of(span) == rules.demand_at(path, i, role, scope).spot
@@ -368,9 +376,14 @@ fn Walker.add_use(edit self, value: Value, role: Role, span: Span, scope: ProofO
     },
   ]
 
-  proved require @is_in(scope) and @needs.has(value.slot)
+  proved require @mirrors(scope) and stands_for(@needs, value, place_of(@needs, value))
+  proved require @needs.are_fields_used(value.slot) and @needs.have_lists_items(none)
 
-  claim if succeeds { @is_back_in(scope, old self) and @needs.demands == demands }
+  claim if succeeds {
+    @has_stayed_in(scope, old self) and @needs.demands == demands
+  }
+
+  claim if succeeds { has_used(@needs, value, role) }
   claim if fails Problem(problem) { rules.is_true_of(problem, demands) }
 
   @needs.add_use(value.slot, Use {

@@ -2,7 +2,10 @@
 
 part of infer
 
-spec fn Walker.is_in(self, scope: Scope) -> Bool {
+spec fn Walker.is_in(self, scope: Scope) -> Bool { @mirrors(scope) and @needs.is_settled() }
+
+// This much also holds partway through a path.
+spec fn Walker.mirrors(self, scope: Scope) -> Bool {
   @fragments.tree == scope.tree
     and 0 <= @depth <= max_nesting
     and @depth == scope.depth
@@ -11,9 +14,13 @@ spec fn Walker.is_in(self, scope: Scope) -> Bool {
     and are_guards(@needs, @guard_order, scope.outcomes)
 }
 
-// It has the guards that it had before, and no others.
 spec fn Walker.is_back_in(self, scope: Scope, before: Walker) -> Bool {
-  @is_in(scope) and @needs.extends(before.needs) and @guard_order == before.guard_order
+  @has_stayed_in(scope, before) and @needs.is_settled()
+}
+
+// It has the guards that it had before, and no others.
+spec fn Walker.has_stayed_in(self, scope: Scope, before: Walker) -> Bool {
+  @mirrors(scope) and @needs.extends(before.needs) and @guard_order == before.guard_order
 }
 
 spec fn Walker.has_only_added_guards(self, before: Walker) -> Bool {
@@ -25,7 +32,7 @@ spec fn place_of(needs: Needs, value: Value) -> Place {
 }
 
 spec fn stands_for(needs: Needs, value: Value, place: Place) -> Bool {
-  needs.has(value.slot) and place_of(needs, value) == place
+  needs.has(value.slot) and place_of(needs, value) == place and place.route != :root
 }
 
 spec fn are_variables(needs: Needs, values: Map<Text, Value>, variables: Variables) -> Bool {
@@ -140,4 +147,12 @@ proof fn shown_has_value(
     }
     else => {}
   }
+}
+
+// The value has been used in this role, and if it was looped over, its item is still to be added.
+spec fn has_used(needs: Needs, value: Value, role: Role) -> Bool {
+  needs.has(value.slot)
+    and (role.kind is none or needs.slots[value.slot].usage.kind() == role.kind)
+    and needs.are_fields_used(none)
+    and needs.have_lists_items(if role is :looped { value.slot } else { none })
 }

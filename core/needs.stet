@@ -1,5 +1,7 @@
 // Every path that a template uses, as a tree of slots that mirrors the data.
 
+part needs_proofs
+
 import ./problem { Problem }
 import ./rules { Demand, Route, demand_of }
 import ./shape { Record, Shape }
@@ -23,7 +25,7 @@ internal type Slot {
 pub type Needs {
   internal readonly slots: List<Slot>,
   internal readonly ids: ProofOnly<SpecMap<Route, SlotId>>,
-  internal readonly demands: ProofOnly<List<Demand>>,
+  pub readonly demands: ProofOnly<List<Demand>>,
 }
   // The slots are a tree, with one for each route.
   claim @slots.size > 0 and @slots[0].route == :root and @slots[0].origin is none
@@ -43,6 +45,12 @@ pub type Needs {
         and @slots[parent].children.get(step) == id
         and slot.route == :below(@slots[parent].route, step)
         and slot.depth == @slots[parent].depth + 1
+  }
+
+  // Only a record has fields, and only a list has an item. The root is a record with no uses.
+  claim @slots[0].usage.uses.is_empty()
+  claim every id: SlotId, slot in @slots {
+    every step, _ in slot.children { can_take(id, slot.usage, step) }
   }
 
   // Each slot has the uses that were added at its route, and no others.
@@ -67,13 +75,21 @@ internal fn Needs.root(self) -> SlotId { SlotId.at(@slots, 0) }
 
 // Finds a slot's child, or adds it. `span` is the place in the template that leads to it.
 internal fn Needs.child(edit self, parent: SlotId, step: Step, span: Span) -> SlotId fails Problem {
-  proved require @has(parent)
+  proved require @has(parent) and can_take(parent, @slots[parent].usage, step)
 
   claim if succeeds {
     @has(result) and @route_of(result) == :below(@route_of(parent), step)
   }
 
   claim @extends(old self) and @demands == old @demands
+  claim if succeeds and (old self).are_fields_used(none) {
+    @are_fields_used(if step is :item { none } else { result })
+  }
+
+  claim if succeeds and (old self).have_lists_items(if step is :item { parent } else { none }) {
+    @have_lists_items(none)
+  }
+
   claim if fails Problem(problem) { problem.kind == :too_deep }
 
   if @slots[parent].children.get(step) is some(child) { return child }
@@ -92,10 +108,19 @@ internal fn Needs.child(edit self, parent: SlotId, step: Step, span: Span) -> Sl
 internal fn Needs.add_use(edit self, id: SlotId, use: Use) fails Problem {
   spec demands = old @demands + [demand_of((old self).route_of(id), use)]
 
-  proved require @has(id)
+  proved require @has(id) and @route_of(id) != :root
 
   claim @extends(old self)
   claim if succeeds { @demands == demands }
+  claim if succeeds {
+    use.role.kind is none or @slots[id].usage.kind() == use.role.kind
+  }
+
+  claim if succeeds and (old self).are_fields_used(id) { @are_fields_used(none) }
+  claim if (old self).have_lists_items(none) {
+    @have_lists_items(if use.role is :looped { id } else { none })
+  }
+
   claim if fails Problem(problem) { rules.is_true_of(problem, demands) }
 
   @slots[id].usage.add(use) catch conflict { fail conflict_problem(@path_of(id), conflict) }
@@ -126,25 +151,43 @@ internal fn Needs.path_of(self, id: SlotId) -> Text {
   }
 }
 
-// `id` has to be the root, or a slot that's used as a record.
 internal fn Needs.fields_of(self, id: SlotId) -> List<(Text, SlotId)> {
-  @slots[id].children.map((step, child) => {
-    :field(name) = step else panic("a record is never looped over")
+  proved require @is_record(id)
+
+  claim every (name, child) in result { @slots[id].children.get(:field(name)) == child }
+  claim every step, child in @slots[id].children {
+    step is :field(name) and result.has((name, child))
+  }
+
+  @slots[id].children.filter_map((step, child) => if step is :field(name) {
     (name, child)
+  } else {
+    none
   })
 }
 
-// `id` has to be a slot that's used as a list.
 internal fn Needs.item_of(self, id: SlotId) -> SlotId {
-  @slots[id].children.get(:item) else panic("each loop adds its list's item")
+  proved require @is_settled() and @has(id) and @slots[id].usage.kind() == :list
+
+  @slots[id].children[:item]
 }
 
-pub fn Needs.shape(self) -> Record { @record_of(@root()) }
+pub fn Needs.shape(self) -> Record {
+  proved require @is_settled()
+
+  claim rules.is_shape_of(result, @demands)
+
+  record = @record_of(@root())
+  prove every route: Route { @matches_at(record, route) } by { follows_slots(self, record, route) }
+  record
+}
 
 // allow(deep-input): it goes down the slots, whose depth max_nesting limits.
 fn Needs.record_of(self, id: SlotId) -> Record {
+  proved require @is_settled() and @is_record(id)
   decreases (max_nesting - @slots[id].depth, 0)
 
+  claim @has_record(id, result)
   claim terminates
 
   var fields = Map<Text, Shape>()
@@ -153,7 +196,10 @@ fn Needs.record_of(self, id: SlotId) -> Record {
 }
 
 fn Needs.shape_of(self, id: SlotId) -> Shape {
+  proved require @is_settled() and @has(id)
   decreases (max_nesting - @slots[id].depth, 1)
+
+  claim @has_shape(id, result)
 
   usage = @slots[id].usage
   shape: Shape = match usage.kind() {
@@ -164,15 +210,4 @@ fn Needs.shape_of(self, id: SlotId) -> Shape {
   }
 
   if usage.is_optional() { :optional(shape) } else { shape }
-}
-
-internal spec fn Needs.has(self, id: SlotId) -> Bool { Int(id) < @slots.size }
-
-internal spec fn Needs.route_of(self, id: SlotId) -> Route { @slots.get(Int(id))?.route else :root }
-
-// The slots that it had before still stand for the same routes.
-internal spec fn Needs.extends(self, before: Needs) -> Bool {
-  @slots.size >= before.slots.size and every id: SlotId {
-    if before.has(id) { @route_of(id) == before.route_of(id) }
-  }
 }

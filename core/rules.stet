@@ -3,9 +3,10 @@
 import ./fragments { definition }
 import ./needs { Step }
 import ./problem { Label, Problem }
+import ./shape { Record, Shape }
 import ./span { Span }
 import ./tree { Branch, Condition, DataPath, Include, Loop, Node, max_nesting }
-import ./usage { Role, Use }
+import ./usage { Kind, Role, Use }
 
 // A path from the root of the data, such as orders[].total.
 internal spec type Route = root | below(Route, Step)
@@ -310,4 +311,53 @@ internal spec fn points_at(label: Label, demand: Demand) -> Bool {
   spot_of(label.span) == demand.spot
     and label.included_at == demand.included_at
     and label.note == demand.role.note
+}
+
+// The shape has each path that's used. It has no other, apart from the items of its lists.
+pub spec fn is_shape_of(record: Record, demands: [Demand]) -> Bool {
+  every demand in demands { shape_at(record, demand.route) is not none } and every route: Route {
+    if route != :root and shape_at(record, route) is some(shape) { suits(shape, route, demands) }
+  }
+}
+
+// A path is optional exactly when each of its uses can do without it, and has the kind they need.
+spec fn suits(shape: Shape, route: Route, demands: [Demand]) -> Bool {
+  (route is :below(_, :item) or any demand in demands { demand.route == route })
+    and (shape is :optional(_))
+      == every demand in demands { demand.route != route or survives_absence(demand) }
+    and (kind_of(shape) == :text) == is_used_as(:printed, route, demands)
+    and (kind_of(shape) == :list) == is_used_as(:looped, route, demands)
+    and (kind_of(shape) == :record) == is_used_as(:opened, route, demands)
+}
+
+spec fn is_used_as(role: Role, route: Route, demands: [Demand]) -> Bool {
+  any demand in demands { demand.route == route and demand.role == role }
+}
+
+spec fn survives_absence(demand: Demand) -> Bool {
+  demand.is_guarded or demand.role is :tested | :passed
+}
+
+internal spec fn shape_at(record: Record, route: Route) -> Shape? {
+  :below(parent, step) = route else return :record(record)
+  match (present(try shape_at(record, parent)), step) {
+    (:record(outer), :field(name)) => outer.fields.get(name)
+    (:list(item), :item) => item
+    else => none
+  }
+}
+
+internal spec fn present(shape: Shape) -> Shape {
+  claim result is not :optional(_)
+
+  if shape is :optional(inner) { present(inner) } else { shape }
+}
+
+internal spec fn kind_of(shape: Shape) -> Kind? {
+  match present(shape) {
+    :text => :text
+    :list(_) => :list
+    :record(_) => :record
+    :flag | :optional(_) => none
+  }
 }
