@@ -59,6 +59,8 @@ pub fn analyze(source: Str, max_included_bytes: Size = 1_000_000) -> Template fa
 // Returns a problem for each path at which the template asks for more than is provided. Each points
 // at all the uses that cause it.
 pub fn Template.disagreements(self, provided: Record) -> List<Problem> {
+  claim result.is_empty() == rules.are_served(provided, rules.demands_of(@tree))
+
   compare.disagreements(@needs, provided)
 }
 

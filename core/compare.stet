@@ -1,7 +1,12 @@
 // Compares what a template needs with what its caller provides.
 
+must only panic explicitly
+
+part compare_proofs
+
 import ./needs { Needs, SlotId }
 import ./problem { Problem, ProblemKind }
+import ./rules { Route, shape_at }
 import ./shape { Record, Shape }
 import ./tree { max_nesting }
 import ./usage { Kind, Usage, Use }
@@ -23,6 +28,10 @@ data Finding { problem: Problem, first_use: Int }
 pub fn disagreements(needs: Needs, provided: Record) -> List<Problem> {
   proved require needs.is_settled()
 
+  claim result.is_empty() == rules.are_served(provided, needs.demands) by {
+    agrees_if_served(needs, provided)
+  }
+
   var findings = List<Finding>()
   compare_fields(needs, needs.root(), provided, edit findings)
   findings.sort_by(finding => finding.first_use)
@@ -37,9 +46,16 @@ fn compare_fields(needs: Needs, id: SlotId, provided: Record, edit findings: Lis
   proved require needs.is_settled() and needs.is_record(id)
   decreases (max_nesting - needs.slots[id].depth, 0)
 
+  claim findings.size >= old findings.size
+  claim (findings.size == old findings.size) == fields_agree(needs, id, provided)
   claim terminates
 
-  for (name, field) in needs.fields_of(id) {
+  fields = needs.fields_of(id)
+  for i, (name, field) in fields {
+    invariant findings.size >= old findings.size
+    invariant (findings.size == old findings.size)
+      == every j in 0..i { agrees(needs, fields[j].1, provided.fields.get(fields[j].0)) }
+
     compare(needs, field, provided.fields.get(name), edit findings)
   }
 }
@@ -47,7 +63,11 @@ fn compare_fields(needs: Needs, id: SlotId, provided: Record, edit findings: Lis
 // Nothing is reported below a path that's missing or of the wrong kind, since it would only repeat.
 fn compare(needs: Needs, id: SlotId, provided: read Shape?, edit findings: List<Finding>) {
   proved require needs.is_settled() and needs.has(id)
+  proved require provided is not none or needs.slots[id].usage.uses.size > 0
   decreases (max_nesting - needs.slots[id].depth, 1)
+
+  claim findings.size >= old findings.size
+  claim (findings.size == old findings.size) == agrees(needs, id, provided)
 
   usage = needs.slots[id].usage
   offer = provided.map(shape => offer_of(shape))
@@ -64,6 +84,8 @@ fn compare(needs: Needs, id: SlotId, provided: read Shape?, edit findings: List<
 }
 
 fn offer_of(shape: Shape) -> Offer {
+  claim result.kind == rules.kind_of(shape) and result.is_optional == (shape is :optional(_))
+
   match shape {
     :flag => Offer { kind: none, is_optional: false }
     :text => Offer { kind: :text, is_optional: false }
@@ -82,12 +104,19 @@ fn mismatch(usage: Usage, provided: Offer?) -> Mismatch? {
     provided is none and every use in usage.uses { survives_absence(use) }
   }
 
+  // A mismatch has a use to show for it.
+  claim if result is some(found) and usage.uses.size > 0 {
+    any use in usage.uses { found.is_caused_by(use) }
+  }
+
   offer = provided else return if usage.is_optional() { :never_provided } else { :missing }
   if usage.kind() is some(kind) and kind != offer.kind { return :wrong_kind }
   if offer.is_optional and not usage.is_optional() { :may_be_absent } else { none }
 }
 
 fn Mismatch.finding(self, take path: Text, usage: Usage, offer: Offer?) -> Finding {
+  proved require any use in usage.uses { @is_caused_by(use) }
+
   message = match self {
     :missing => "{path} isn't provided"
     :never_provided => "{path} is never provided, so a test for it always fails"

@@ -16,7 +16,7 @@ internal type Step = field(Text) | item
 
 internal type Slot {
   internal readonly usage: Usage = Usage.new(),
-  children: Map<Step, SlotId> = Map(),
+  internal readonly children: Map<Step, SlotId> = Map(),
   origin: (SlotId, Step)? = none,
   internal readonly depth: Int = 0,
   internal readonly route: ProofOnly<Route>,

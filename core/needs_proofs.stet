@@ -80,11 +80,11 @@ proof fn follows_slots(needs: Needs, record: Record, route: Route) {
 
   if route is :below(parent, step) {
     follows_slots(needs, record, parent)
-    child_is_below(needs, parent, step)
+    needs.child_is_below(parent, step)
   }
 }
 
-internal proof fn child_is_below(needs: Needs, parent: Route, step: Step) {
-  claim needs.ids.get(:below(parent, step))
-    == if needs.ids.get(parent) is some(id) { needs.slots[id].children.get(step) } else { none }
+internal proof fn Needs.child_is_below(self, parent: Route, step: Step) {
+  claim @ids.get(:below(parent, step))
+    == if @ids.get(parent) is some(id) { @slots[id].children.get(step) } else { none }
 }

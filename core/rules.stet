@@ -361,3 +361,20 @@ internal spec fn kind_of(shape: Shape) -> Kind? {
     :flag | :optional(_) => none
   }
 }
+
+// Each use finds its path in what's provided, as the kind that it needs. If the value may be
+// absent, the use can do without it.
+pub spec fn are_served(provided: Record, demands: [Demand]) -> Bool {
+  every demand in demands {
+    shape_at(provided, demand.route) is some(shape) and serves(shape, demand)
+  }
+}
+
+internal spec fn serves(shape: Shape, demand: Demand) -> Bool {
+  (survives_absence(demand) or shape is not :optional(_)) and match demand.role {
+    :printed => kind_of(shape) == :text
+    :looped => kind_of(shape) == :list
+    :opened => kind_of(shape) == :record
+    :tested | :passed => true
+  }
+}

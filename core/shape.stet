@@ -2,6 +2,7 @@
 
 import scan { ParseError, Scanner }
 import ./names { eat_name }
+import ./rules
 import ./tree { max_nesting }
 
 // Text is anything printable, such as a number or a date. A flag can only be tested. Every value
@@ -12,6 +13,8 @@ pub type Shape = flag | text | list(Shape) | record(Record) | optional(Shape)
 pub data Record { fields: Map<Text, Shape> }
 
 internal fn Shape.when_present(self) -> read Shape {
+  claim identical(result, rules.present(self))
+
   if self is :optional(inner) { inner.when_present() } else { self }
 }
 
