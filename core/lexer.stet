@@ -183,3 +183,15 @@ spec fn is_gap(source: [u8], before: Tag?, after: Tag?) -> Bool {
   to = after?.range.start else source.size
   from <= to and every at in from..to { not opens_at(source, at) }
 }
+
+// A tag's braces and marks are whole characters.
+pub proof fn splits_no_character(source: Str, tag: Tag) {
+  require is_tag(source, tag)
+
+  claim tag.range.start < tag.inside.start and tag.inside.end < tag.range.end <= source.size
+  claim source.is_boundary(tag.range.start) and source.is_boundary(tag.range.end)
+  claim source.is_boundary(tag.inside.start)
+  claim source.is_boundary(tag.inside.end) and source.is_boundary(tag.inside.end + 1)
+
+  utf8_match(source, "}}", tag.range.end - 2)
+}

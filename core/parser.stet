@@ -7,13 +7,13 @@ import ./problem { Label, Problem }
 import ./span { Locator, Span }
 import ./tokens { Block, Divider }
 import ./tree {
-  Branch, Choice, Condition, DataPath, Fragment, Literal, Loop, Node, max_nesting, texts_of,
+  Branch, Choice, Condition, DataPath, Fragment, Literal, Loop, Node, lie_in, max_nesting, texts_of,
   texts_of_branches,
 }
 
 type Parser { source: Str, tags: List<Tag>, tags_read: Size = 0, locator: Locator }
   claim lexer.are_tags(@source, @tags) and @tags_read <= @tags.size
-  claim @locator.source.size == @source.size
+  claim @locator.source == @source.bytes
 
 // The opening tag of a block that's being read.
 data Opening { block: Block, tag: Span }
@@ -22,7 +22,8 @@ data Opening { block: Block, tag: Span }
 data Section { nodes: List<Node>, divider: Divider, tag: Span }
 
 pub fn parse(source: Str) -> List<Node> fails Problem {
-  claim if succeeds { keeps_text(source, result) }
+  claim if succeeds { keeps_text(source, result) and lie_in(result, source) }
+  claim if fails Problem(problem) { problem.lies_in(source) }
   claim terminates
 
   var locator = Locator.new(source)
@@ -52,13 +53,20 @@ fn Parser.read_nodes(edit self, edit nodes: List<Node>, depth: Int) -> (Divider,
     @has_read(old self, texts_of(nodes)) and tag.end == @offset()
   }
 
+  claim if succeeds and result is some((divider, tag)) {
+    divider.lies_in(@source) and tag.lies_in(@source)
+  }
+
+  claim if succeeds { lie_in(nodes, @source) }
+  claim if fails Problem(problem) { problem.lies_in(@source) }
+
   claim if succeeds and result is not none { @tags_read > old @tags_read }
   claim if succeeds and result is none {
     all_texts(@source, @tags) == (old self).texts_read() + texts_of(nodes)
   }
 
   loop {
-    invariant @has_read(old self, texts_of(nodes))
+    invariant @has_read(old self, texts_of(nodes)) and lie_in(nodes, @source)
     decreases @tags.size - @tags_read
 
     if @literal() is some(literal) { nodes.push(:literal(literal)) }
@@ -82,9 +90,11 @@ fn Parser.finish_loop(
   tag: Span,
   depth: Int,
 ) -> Loop fails Problem {
-  proved require @is_at_text()
+  proved require @is_at_text() and list.lies_in(@source) and tag.lies_in(@source)
   decreases (max_nesting - depth, 2)
 
+  claim if succeeds { Node.each(result).lies_in(@source) }
+  claim if fails Problem(problem) { problem.lies_in(@source) }
   claim if succeeds {
     @has_read(old self, texts_of(result.body) + texts_of(result.otherwise))
   }
@@ -97,9 +107,11 @@ fn Parser.finish_loop(
 
 fn Parser.finish_choice(edit self, take first: Condition, first_tag: Span, depth: Int) -> Choice
     fails Problem {
-  proved require @is_at_text()
+  proved require @is_at_text() and first.lies_in(@source) and first_tag.lies_in(@source)
   decreases (max_nesting - depth, 2)
 
+  claim if succeeds { Node.choice(result).lies_in(@source) }
+  claim if fails Problem(problem) { problem.lies_in(@source) }
   claim if succeeds {
     @has_read(old self, texts_of_branches(result.branches) + texts_of(result.otherwise))
   }
@@ -108,6 +120,8 @@ fn Parser.finish_choice(edit self, take first: Condition, first_tag: Span, depth
   var branches = List<Branch>(), condition = first, tag = first_tag
   loop {
     invariant @has_read(old self, texts_of_branches(branches))
+    invariant branches.all(branch => branch.lies_in(@source))
+    invariant condition.lies_in(@source) and tag.lies_in(@source)
     decreases @tags.size - @tags_read
 
     section = @section(opening, depth)
@@ -129,9 +143,11 @@ fn Parser.finish_fragment(
   tag: Span,
   depth: Int,
 ) -> Fragment fails Problem {
-  proved require @is_at_text() and tag.start <= @offset()
+  proved require @is_at_text() and tag.start <= @offset() and tag.lies_in(@source)
   decreases (max_nesting - depth, 2)
 
+  claim if succeeds { Node.fragment(result).lies_in(@source) }
+  claim if fails Problem(problem) { problem.lies_in(@source) }
   claim if succeeds { @has_read(old self, texts_of(result.body)) }
 
   // Inside a block, it would seem to depend on that block's condition or variable.
@@ -153,9 +169,11 @@ fn Parser.finish_block(
   tag: Span,
   depth: Int,
 ) -> List<Node> fails Problem {
-  proved require @is_at_text()
+  proved require @is_at_text() and opening.tag.lies_in(@source) and tag.lies_in(@source)
   decreases (max_nesting - depth, 1)
 
+  claim if succeeds { lie_in(result, @source) }
+  claim if fails Problem(problem) { problem.lies_in(@source) }
   claim if succeeds { @has_read(old self, texts_of(result)) }
 
   if divider is not :otherwise {
@@ -169,9 +187,16 @@ fn Parser.finish_block(
 }
 
 fn Parser.section(edit self, opening: Opening, depth: Int) -> Section fails Problem {
-  proved require @is_at_text()
+  proved require @is_at_text() and opening.tag.lies_in(@source)
   decreases (max_nesting - depth, 0)
 
+  claim if succeeds {
+    lie_in(result.nodes, @source)
+      and result.divider.lies_in(@source)
+      and result.tag.lies_in(@source)
+  }
+
+  claim if fails Problem(problem) { problem.lies_in(@source) }
   claim if succeeds {
     @has_read(old self, texts_of(result.nodes)) and @tags_read > old @tags_read
   }
@@ -215,6 +240,7 @@ fn Parser.literal(edit self) -> Literal? {
 
   claim text_before(@source, @tags, @tags_read)
     == if result is some(literal) { [literal.text.bytes] } else { [] }
+  claim if result is some(literal) { literal.span.lies_in(@source) }
   claim @locator.at <= (@tags.get(@tags_read)?.range.start else @source.size)
 
   kept = lexer.literal_between(@source, @tags.get(@tags_read - 1), @tags.get(@tags_read))

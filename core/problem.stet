@@ -55,3 +55,10 @@ internal fn at(span: Span, kind: ProblemKind, take message: Text) -> Problem {
 internal fn too_deep(span: Span, what: Str) -> Problem {
   at(span, :too_deep, "{what} can't be nested more than {max_nesting} deep")
 }
+
+// Each of its labels has a true place in this source, so it can be explained.
+pub spec fn Problem.lies_in(self, source: [u8]) -> Bool {
+  every label in @labels {
+    label.span.lies_in(source) and if label.included_at is some(tag) { tag.lies_in(source) }
+  }
+}

@@ -5,7 +5,7 @@ import ./needs { Step }
 import ./problem { Label, Problem }
 import ./shape { Record, Shape }
 import ./span { Span }
-import ./tree { Branch, Condition, DataPath, Include, Loop, Node, max_nesting }
+import ./tree { Branch, Condition, DataPath, Include, Loop, Node, max_nesting, size_through }
 import ./usage { Kind, Role, Use }
 
 // A path from the root of the data, such as orders[].total.
@@ -138,12 +138,6 @@ internal spec fn demand_at(path: DataPath, at: Int, role: Role, scope: Scope) ->
     included_at: scope.included_at,
     is_guarded: scope.guards(place),
   }
-}
-
-internal spec fn size_through(names: [Text], at: Int) -> Int {
-  require 0 <= at < names.size
-
-  if at == 0 { names[0].size } else { size_through(names, at - 1) + ".".size + names[at].size }
 }
 
 internal spec fn place_of(path: DataPath, variables: Variables) -> Place {

@@ -4,6 +4,14 @@ pub data Span { start: Size, end: Size, line: Int, column: Int } where start <= 
 
 pub fn Span.is_within(self, source: Str) -> Bool { source.slice(@start, @end) is not none }
 
+// It's a stretch of whole characters in this source, and has the line and column of its start.
+pub spec fn Span.lies_in(self, source: [u8]) -> Bool {
+  source.is_boundary(@start)
+    and source.is_boundary(@end)
+    and @line == line_at(source, @start)
+    and @column == column_at(source, @start)
+}
+
 // Makes spans in the order of the source. It only moves forward, so that a template that's one long
 // line costs no more than any other.
 pub type Locator {
@@ -12,6 +20,9 @@ pub type Locator {
   line: Int = 1,
   column: Int = 1,
 }
+  claim @at <= @source.size
+    and @line == line_at(@source, @at)
+    and @column == column_at(@source, @at)
 
 pub fn Locator.new(source: Str) -> Locator { Locator { source: source.bytes } }
 
@@ -19,8 +30,11 @@ pub fn Locator.span(edit self, start: Size, end: Size) -> Span {
   require @at <= start <= end <= @source.size
 
   claim result.start == start and result.end == end and @at == start
+  claim if @source.is_boundary(start) and @source.is_boundary(end) { result.lies_in(@source) }
 
-  for byte in @source[@at..start] {
+  for i, byte in @source[@at..start] {
+    invariant @line == line_at(@source, @at + i) and @column == column_at(@source, @at + i)
+
     if byte == '\n' {
       @line += 1
       @column = 1
@@ -34,3 +48,20 @@ pub fn Locator.span(edit self, start: Size, end: Size) -> Span {
 }
 
 fn continues_character(byte: u8) -> Bool { byte is 0x80..=0xbf }
+
+spec fn line_at(source: [u8], at: Int) -> Int {
+  opaque
+
+  if at <= 0 {
+    1
+  } else {
+    line_at(source, at - 1) + if source.get(at - 1) == '\n' { 1 } else { 0 }
+  }
+}
+
+spec fn column_at(source: [u8], at: Int) -> Int {
+  opaque
+
+  if at <= 0 or source.get(at - 1) == '\n' { return 1 }
+  column_at(source, at - 1) + if source.is_boundary(at - 1) { 1 } else { 0 }
+}

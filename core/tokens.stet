@@ -30,13 +30,15 @@ internal type Divider = otherwise | otherwise_if(Condition) | close(Block)
 // `input` covers the inside of the tag, which begins at `offset` in the source.
 type TagReader { input: scan.Scanner, offset: Size, tag: Span, locator: Locator }
   claim @locator.at <= @offset + @input.offset()
-  claim @offset + @input.text.size < @locator.source.size
+  claim is_before_ascii(@locator.source, @offset + @input.text.size)
+  claim @input.rest.bytes == @locator.source[@offset + @input.offset()..@offset + @input.text.size]
+  claim @tag.lies_in(@locator.source)
 
 internal fn read_tag(source: Str, tag: Tag, edit locator: Locator) -> (Token, Span) fails Problem {
   proved require lexer.is_tag(source, tag)
-  proved require locator.at <= tag.range.start and locator.source.size == source.size
+  proved require locator.at <= tag.range.start and locator.source == source.bytes
 
-  claim locator.at == tag.range.start and locator.source.size == source.size
+  claim locator.at == tag.range.start and locator.source == source.bytes
   claim if succeeds {
     result.1.start == tag.range.start and result.1.end == tag.range.end
   }
@@ -45,8 +47,11 @@ internal fn read_tag(source: Str, tag: Tag, edit locator: Locator) -> (Token, Sp
     is_text_of(result.0, source.bytes[tag.inside.start..tag.inside.end])
   }
 
+  claim if succeeds { result.0.lies_in(source) and result.1.lies_in(source) }
+  claim if fails Problem(problem) { problem.lies_in(source) }
   claim terminates
 
+  proof lexer.splits_no_character(source, tag)
   span = locator.span(tag.range.start, tag.range.end)
   input = scan.new(source[tag.inside.start..tag.inside.end])
   var reader = TagReader { input, offset: tag.inside.start, tag: span, locator }
@@ -58,6 +63,8 @@ internal fn read_tag(source: Str, tag: Tag, edit locator: Locator) -> (Token, Sp
 
 fn TagReader.token(edit self) -> Token {
   claim if succeeds { is_text_of(result, old @input.rest) }
+  claim if succeeds { result.lies_in(@locator.source) }
+  claim if fails Problem(problem) { problem.lies_in(@locator.source) }
 
   if @eat("!") { return :node(:comment(@comment())) }
   if @eat(`"`) { return :node(:literal(@quoted())) }
@@ -80,6 +87,9 @@ fn TagReader.block(edit self) -> Block {
 }
 
 fn TagReader.opening(edit self) -> Token {
+  claim if succeeds { result.lies_in(@locator.source) and result is not :node(_) }
+  claim if fails Problem(problem) { problem.lies_in(@locator.source) }
+
   match @block() {
     :each => {
       list = @path()
@@ -95,6 +105,8 @@ fn TagReader.opening(edit self) -> Token {
 }
 
 fn TagReader.parameters(edit self) -> List<Text> {
+  claim if fails Problem(problem) { problem.lies_in(@locator.source) }
+
   var parameters = Set<Text>()
   while @has_another_item(parameters.size) {
     name = @name()
@@ -132,6 +144,8 @@ fn TagReader.has_another_item(edit self, items_read: Size) -> Bool {
 fn TagReader.condition(edit self, depth: Int) -> Condition fails Problem {
   decreases (max_nesting - depth, 2)
   claim @input.remaining() <= old @input.remaining()
+  claim if succeeds { result.lies_in(@locator.source) }
+  claim if fails Problem(problem) { problem.lies_in(@locator.source) }
 
   var operands: List<Condition> = [@conjunction(depth)]
   while @eat_keyword("or") { operands.push(@conjunction(depth)) }
@@ -141,6 +155,8 @@ fn TagReader.condition(edit self, depth: Int) -> Condition fails Problem {
 fn TagReader.conjunction(edit self, depth: Int) -> Condition fails Problem {
   decreases (max_nesting - depth, 1)
   claim @input.remaining() <= old @input.remaining()
+  claim if succeeds { result.lies_in(@locator.source) }
+  claim if fails Problem(problem) { problem.lies_in(@locator.source) }
 
   var operands: List<Condition> = [@operand(depth)]
   while @eat_keyword("and") { operands.push(@operand(depth)) }
@@ -150,6 +166,8 @@ fn TagReader.conjunction(edit self, depth: Int) -> Condition fails Problem {
 fn TagReader.operand(edit self, depth: Int) -> Condition fails Problem {
   decreases (max_nesting - depth, 0)
   claim @input.remaining() <= old @input.remaining()
+  claim if succeeds { result.lies_in(@locator.source) }
+  claim if fails Problem(problem) { problem.lies_in(@locator.source) }
 
   if depth > max_nesting { fail problem.too_deep(@tag, "conditions") }
   if @eat_keyword("not") { return :negated(@operand(depth + 1)) }
@@ -185,10 +203,16 @@ fn TagReader.quoted(edit self) -> Literal {
 }
 
 fn TagReader.path(edit self) -> DataPath {
+  claim if succeeds { result.lies_in(@locator.source) }
+  claim if fails Problem(problem) { problem.lies_in(@locator.source) }
+
   @skip_spaces()
   start = @position()
   var names: List<Text> = [@name()]
   while @input.eat(".") {
+    invariant names.size > 0 and @position() == start + tree.size_through(names, names.size - 1)
+    invariant tree.are_written_at(names, @locator.source, start)
+
     names.push(eat_name(edit @input) else fail @expected("a name after the dot"))
   }
 
@@ -197,6 +221,10 @@ fn TagReader.path(edit self) -> DataPath {
 
 // Reads a name that doesn't follow a dot, and so can't be a keyword.
 fn TagReader.name(edit self) -> Text {
+  claim if succeeds { tree.is_written_before(result, @locator.source, @position()) }
+  claim if succeeds { @locator.source.is_boundary(@position() - result.size) }
+  claim if fails Problem(problem) { problem.lies_in(@locator.source) }
+
   @skip_spaces()
   start = @position()
   name = eat_name(edit @input) else fail @expected("a name")
@@ -228,6 +256,8 @@ fn TagReader.span_from(edit self, start: Size) -> Span {
 
 // Points at the next character, which at the end of the input is the tag's own.
 fn TagReader.expected(edit self, what: Str) -> Problem {
+  claim result.lies_in(@locator.source)
+
   size = @input.peek().map(next => next.utf8_size()) else 1
   problem.at(@locator.span(@position(), @position() + size), :syntax, "expected {what}")
 }
@@ -242,4 +272,23 @@ internal spec fn quoted_in(inside: [u8]) -> [[u8]] {
 
 spec fn is_text_of(token: Token, inside: [u8]) -> Bool {
   quoted_in(inside) == if token is :node(node) { tree.texts_in(node) } else { [] }
+}
+
+internal spec fn Token.lies_in(self, source: [u8]) -> Bool {
+  match self {
+    :node(node) => node.lies_in(source)
+    :open_loop(list, _) => list.lies_in(source)
+    :open_choice(condition) => condition.lies_in(source)
+    :open_fragment(_, _) => true
+    :divider(divider) => divider.lies_in(source)
+  }
+}
+
+internal spec fn Divider.lies_in(self, source: [u8]) -> Bool {
+  if self is :otherwise_if(condition) { condition.lies_in(source) }
+}
+
+// A tag's inside is followed by "~" or "}", which is a whole character.
+spec fn is_before_ascii(source: [u8], at: Int) -> Bool {
+  at < source.size and source.is_boundary(at) and source.is_boundary(at + 1)
 }

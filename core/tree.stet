@@ -60,3 +60,63 @@ pub spec fn texts_in(node: Node) -> [[u8]] {
 pub spec fn texts_of_branches(branches: [Branch]) -> [[u8]] {
   branches.flat_map(branch => texts_of(branch.body))
 }
+
+// Each tag and each path in the nodes has a true place in this source.
+pub spec fn lie_in(nodes: [Node], source: [u8]) -> Bool {
+  every node in nodes { node.lies_in(source) }
+}
+
+pub spec fn Node.lies_in(self, source: [u8]) -> Bool {
+  match self {
+    :literal(literal) => literal.span.lies_in(source)
+    :variable(variable) => variable.tag.lies_in(source) and variable.path.lies_in(source)
+    :comment(comment) => comment.tag.lies_in(source)
+    :each(each) => each.tag.lies_in(source)
+      and each.list.lies_in(source)
+      and lie_in(each.body, source)
+      and lie_in(each.otherwise, source)
+    :choice(choice) =>
+      choice.branches.all(branch => branch.lies_in(source)) and lie_in(choice.otherwise, source)
+    :fragment(fragment) => fragment.tag.lies_in(source) and lie_in(fragment.body, source)
+    :include(include) =>
+      include.tag.lies_in(source) and include.arguments.all(path => path.lies_in(source))
+  }
+}
+
+pub spec fn Branch.lies_in(self, source: [u8]) -> Bool {
+  @tag.lies_in(source) and @condition.lies_in(source) and lie_in(@body, source)
+}
+
+pub spec fn Condition.lies_in(self, source: [u8]) -> Bool {
+  match self {
+    :test_of(path) => path.lies_in(source)
+    :negated(inner) => inner.lies_in(source)
+    :all_of(operands) | :any_of(operands) => operands.all(operand => operand.lies_in(source))
+  }
+}
+
+// Its names are written where its span says, one byte apart.
+pub spec fn DataPath.lies_in(self, source: [u8]) -> Bool {
+  @span.lies_in(source)
+    and @span.end == @span.start + size_through(@names, @names.size - 1)
+    and are_written_at(@names, source, @span.start)
+}
+
+pub spec fn are_written_at(names: [Text], source: [u8], start: Int) -> Bool {
+  every at in 0..names.size {
+    is_written_before(names[at], source, start + size_through(names, at))
+  }
+}
+
+pub spec fn is_written_before(name: Str, source: [u8], end: Int) -> Bool {
+  source.is_boundary(end) and appears_at(source, name, end - name.size)
+}
+
+// The size of a path up to and including the name at `at`.
+pub spec fn size_through(names: [Text], at: Int) -> Int {
+  require 0 <= at < names.size
+
+  claim result >= 0
+
+  if at == 0 { names[0].size } else { size_through(names, at - 1) + ".".size + names[at].size }
+}
