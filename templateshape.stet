@@ -40,19 +40,24 @@ pub type Template { pub readonly tree: List<Node>, pub readonly shape: Record, n
   claim rules.is_shape_of(@shape, rules.demands_of(@tree))
   claim @needs.is_settled() and @needs.demands == rules.demands_of(@tree)
 
+// Whether it came from analyzing this source.
+pub spec fn Template.is_of(self, source: Str) -> Bool { @needs.source == source.bytes }
+
 // Parses a template and works out its shape, or fails with one of its mistakes.
 //
 // A few fragments that each include the next one twice can stand for gigabytes. So a fragment's
 // size counts against `max_included_bytes` each time that it's included.
 pub fn analyze(source: Str, max_included_bytes: Size = 1_000_000) -> Template fails Problem {
   claim if succeeds { parser.keeps_text(source, result.tree) }
+  claim if succeeds { tree.lie_in(result.tree, source) and result.is_of(source) }
+  claim if fails Problem(refusal) { refusal.lies_in(source) }
   claim if succeeds { rules.have_no_conflict(rules.demands_of(result.tree)) }
   claim if parser.parse(source) returns nodes {
     if fails Problem(refusal) { rules.is_true_of(refusal, rules.demands_of(nodes)) }
   }
 
   nodes = parser.parse(source)
-  needs = infer.needs_of(nodes, max_included_bytes)
+  needs = infer.needs_of(nodes, max_included_bytes, source)
   Template { tree: nodes, shape: needs.shape(), needs }
 }
 
@@ -60,13 +65,18 @@ pub fn analyze(source: Str, max_included_bytes: Size = 1_000_000) -> Template fa
 // at all the uses that cause it.
 pub fn Template.disagreements(self, provided: Record) -> List<Problem> {
   claim result.is_empty() == rules.are_served(provided, rules.demands_of(@tree))
+  claim every found in result { found.lies_in(@needs.source) }
 
   compare.disagreements(@needs, provided)
 }
 
 // Returns the syntax tree alone, or fails with a mistake in the syntax or the fragments.
 pub fn parse(source: Str) -> List<Node> fails Problem {
-  claim if succeeds { parser.keeps_text(source, result) }
+  claim if succeeds {
+    parser.keeps_text(source, result) and tree.lie_in(result, source)
+  }
+
+  claim if fails Problem(refusal) { refusal.lies_in(source) }
 
   nodes = parser.parse(source)
   fragments.check(nodes)

@@ -32,6 +32,8 @@ pub fn disagreements(needs: Needs, provided: Record) -> List<Problem> {
     agrees_if_served(needs, provided)
   }
 
+  claim every problem in result { problem.lies_in(needs.source) }
+
   var findings = List<Finding>()
   compare_fields(needs, needs.root(), provided, edit findings)
   findings.sort_by(finding => finding.first_use)
@@ -47,12 +49,14 @@ fn compare_fields(needs: Needs, id: SlotId, provided: Record, edit findings: Lis
   decreases (max_nesting - needs.slots[id].depth, 0)
 
   claim findings.size >= old findings.size
+  claim if lie_in(old findings, needs.source) { lie_in(findings, needs.source) }
   claim (findings.size == old findings.size) == fields_agree(needs, id, provided)
   claim terminates
 
   fields = needs.fields_of(id)
   for i, (name, field) in fields {
     invariant findings.size >= old findings.size
+    invariant if lie_in(old findings, needs.source) { lie_in(findings, needs.source) }
     invariant (findings.size == old findings.size)
       == every j in 0..i { agrees(needs, fields[j].1, provided.fields.get(fields[j].0)) }
 
@@ -67,6 +71,7 @@ fn compare(needs: Needs, id: SlotId, provided: read Shape?, edit findings: List<
   decreases (max_nesting - needs.slots[id].depth, 1)
 
   claim findings.size >= old findings.size
+  claim if lie_in(old findings, needs.source) { lie_in(findings, needs.source) }
   claim (findings.size == old findings.size) == agrees(needs, id, provided)
 
   usage = needs.slots[id].usage

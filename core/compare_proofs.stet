@@ -74,3 +74,7 @@ proof fn served_slot_agrees(needs: Needs, provided: Record, id: SlotId) {
     served_slot_agrees(needs, provided, child)
   }
 }
+
+spec fn lie_in(findings: [Finding], source: [u8]) -> Bool {
+  every finding in findings { finding.problem.lies_in(source) }
+}

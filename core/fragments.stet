@@ -4,7 +4,7 @@ must only panic explicitly
 
 import graph
 import ./problem { Label, Problem }
-import ./tree { Fragment, Include, Node }
+import ./tree { Fragment, Include, Node, lie_in }
 
 type ByName = Map<Str, read Fragment>
 
@@ -18,6 +18,12 @@ pub fn check(nodes: [Node]) fails Problem { _ = collect(nodes) }
 internal fn collect(nodes: [Node]) -> Fragments fails Problem {
   claim if succeeds { result.tree == nodes }
   claim if fails Problem(problem) { problem.kind == :bad_fragment }
+  claim if fails Problem(problem) {
+    every source: List<u8> {
+      if lie_in(nodes, source) { problem.lies_in(source) }
+    }
+  }
+
   claim terminates
 
   var by_name: ByName = Map()
@@ -59,6 +65,13 @@ fn check_include(by_name: ByName, include: Include) fails Problem {
 }
 
 fn check_for_cycles(by_name: ByName) fails Problem {
+  claim if fails Problem(problem) { problem.kind == :bad_fragment }
+  claim if fails Problem(problem) {
+    every source: List<u8> {
+      if bodies_lie_in(by_name, source) { problem.lies_in(source) }
+    }
+  }
+
   var edges = List<(Text, Text)>()
   for name, fragment in by_name {
     for include in includes_in(fragment.body) { edges.push((name, include.name)) }
@@ -70,6 +83,12 @@ fn check_for_cycles(by_name: ByName) fails Problem {
 
   var labels = List<Label>()
   for i, name in cycle {
+    invariant every source: List<u8> {
+      if bodies_lie_in(by_name, source) {
+        labels.all(label => label.span.lies_in(source) and label.included_at is none)
+      }
+    }
+
     next = cycle[(i + 1) % cycle.size]
     includes = includes_in(by_name.get(name)?.body else not_a_cycle())
     include = includes.first_where(each => each.name == next) else not_a_cycle()
@@ -97,10 +116,18 @@ fn includes_in(nodes: [Node]) -> List<read Include> {
     if all_matched(tree, result) { are_matched(tree, nodes) }
   }
 
+  claim every source: List<u8> {
+    if lie_in(nodes, source) { tags_lie_in(result, source) }
+  }
+
   var includes = List<read Include>()
   for i, node in nodes {
     invariant every tree: List<Node> {
       if all_matched(tree, includes) { are_matched(tree, nodes[..i]) }
+    }
+
+    invariant every source: List<u8> {
+      if lie_in(nodes, source) { tags_lie_in(includes, source) }
     }
 
     match node {
@@ -118,6 +145,10 @@ fn includes_in(nodes: [Node]) -> List<read Include> {
             }
           }
 
+          invariant every source: List<u8> {
+            if lie_in(nodes, source) { tags_lie_in(includes, source) }
+          }
+
           includes.append(includes_in(branch.body))
         }
 
@@ -133,6 +164,14 @@ fn includes_in(nodes: [Node]) -> List<read Include> {
 
 spec fn all_matched(tree: [Node], includes: [read Include]) -> Bool {
   every include in includes { is_matched(tree, include) }
+}
+
+spec fn tags_lie_in(includes: [read Include], source: [u8]) -> Bool {
+  every include in includes { include.tag.lies_in(source) }
+}
+
+spec fn bodies_lie_in(by_name: ByName, source: [u8]) -> Bool {
+  every _, fragment in by_name { lie_in(fragment.body, source) }
 }
 
 // The fragment that a name stands for.
@@ -154,7 +193,7 @@ internal spec fn are_matched(tree: [Node], nodes: [Node]) -> Bool {
   every node in nodes { is_matched_in(tree, node) }
 }
 
-spec fn is_matched_in(tree: [Node], node: Node) -> Bool {
+internal spec fn is_matched_in(tree: [Node], node: Node) -> Bool {
   match node {
     :literal(_) | :variable(_) | :comment(_) => true
     :each(each) => are_matched(tree, each.body) and are_matched(tree, each.otherwise)

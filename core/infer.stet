@@ -5,13 +5,13 @@
 
 part infer_proofs
 
-import ./fragments { Fragments, are_matched, is_matched }
+import ./fragments { Fragments, are_matched }
 import ./guards { Formula, Value }
 import ./needs { Needs }
 import ./problem { Problem }
 import ./rules { Demand, Place, Scope, Variables }
 import ./span { Span }
-import ./tree { Branch, Choice, Condition, DataPath, Include, Loop, Node, max_nesting }
+import ./tree { Branch, Choice, Condition, DataPath, Include, Loop, Node, lie_in, max_nesting }
 import ./usage { Role, Use }
 
 type Walker {
@@ -30,7 +30,11 @@ type Walker {
     @guard_order.count_of(value) == if @guarded.has(value) { 1 } else { 0 }
   }
 
-pub fn needs_of(nodes: [Node], max_included_bytes: Size) -> Needs fails Problem {
+pub fn needs_of(nodes: [Node], max_included_bytes: Size, source: Str) -> Needs fails Problem {
+  proved require lie_in(nodes, source)
+
+  claim if succeeds { result.source == source.bytes }
+  claim if fails Problem(problem) { problem.lies_in(source) }
   claim if succeeds { result.demands == rules.demands_of(nodes) }
   claim if succeeds {
     rules.have_no_conflict(result.demands) and result.is_settled()
@@ -40,7 +44,12 @@ pub fn needs_of(nodes: [Node], max_included_bytes: Size) -> Needs fails Problem 
   claim terminates
 
   defined = fragments.collect(nodes)
-  var walker = Walker { fragments: defined, max_included_bytes, needs: Needs.new() }
+  var walker = Walker {
+    fragments: defined,
+    max_included_bytes,
+    needs: Needs.new(proof_only(source.bytes)),
+  }
+
   walker.walk(nodes, proof_only(rules.top_scope(nodes)))
   take walker.needs
 }
@@ -49,11 +58,11 @@ pub fn needs_of(nodes: [Node], max_included_bytes: Size) -> Needs fails Problem 
 fn Walker.walk(edit self, nodes: [Node], scope: ProofOnly<Scope>) fails Problem {
   spec demands = old @needs.demands + rules.in_nodes(nodes, scope)
 
-  proved require @is_in(scope) and are_matched(scope.tree, nodes)
+  proved require @is_in(scope) and @can_walk_all(nodes)
   decreases (max_nesting - @depth, 3)
 
   claim if succeeds { @is_back_in(scope, old self) and @needs.demands == demands }
-  claim if fails Problem(problem) { rules.is_true_of(problem, demands) }
+  claim if fails Problem(problem) { (old self).may_report(problem, demands) }
   claim terminates
 
   for i, node in nodes {
@@ -73,11 +82,11 @@ fn Walker.walk(edit self, nodes: [Node], scope: ProofOnly<Scope>) fails Problem 
 fn Walker.walk_inside(edit self, tag: Span, nodes: [Node], scope: ProofOnly<Scope>) fails Problem {
   spec demands = old @needs.demands + rules.in_block(nodes, scope)
 
-  proved require @is_in(scope) and are_matched(scope.tree, nodes)
+  proved require @is_in(scope) and @can_walk_all(nodes) and tag.lies_in(@needs.source)
   decreases (max_nesting - @depth, 0)
 
   claim if succeeds { @is_back_in(scope, old self) and @needs.demands == demands }
-  claim if fails Problem(problem) { rules.is_true_of(problem, demands) }
+  claim if fails Problem(problem) { (old self).may_report(problem, demands) }
   claim if scope.depth >= max_nesting { fails }
 
   if @depth >= max_nesting { fail problem.too_deep(tag, "blocks and includes") }
@@ -91,11 +100,11 @@ fn Walker.walk_inside(edit self, tag: Span, nodes: [Node], scope: ProofOnly<Scop
 fn Walker.walk_include(edit self, include: Include, scope: ProofOnly<Scope>) fails Problem {
   spec demands = old @needs.demands + rules.in_include(include, scope)
 
-  proved require @is_in(scope) and is_matched(scope.tree, include)
+  proved require @is_in(scope) and @can_walk(:include(include))
   decreases (max_nesting - @depth, 2)
 
   claim if succeeds { @is_back_in(scope, old self) and @needs.demands == demands }
-  claim if fails Problem(problem) { rules.is_true_of(problem, demands) }
+  claim if fails Problem(problem) { (old self).may_report(problem, demands) }
 
   fragment = @fragments.target_of(include)
   if fragment.size > @max_included_bytes - @included_bytes {
@@ -128,13 +137,14 @@ fn Walker.pass_arguments(
   spec demands = old @needs.demands + rules.in_arguments(arguments, scope)
 
   proved require @is_in(scope) and names.size == arguments.size
+  proved require arguments.all(path => path.lies_in(@needs.source))
 
   claim if succeeds { @is_back_in(scope, old self) and @needs.demands == demands }
   claim if succeeds {
     are_variables(@needs, result, rules.bound(names, arguments, names.size, scope.variables))
   }
 
-  claim if fails Problem(problem) { rules.is_true_of(problem, demands) }
+  claim if fails Problem(problem) { (old self).may_report(problem, demands) }
 
   var parameters = Map<Text, Value>()
   for i, name in names {
@@ -151,13 +161,11 @@ fn Walker.pass_arguments(
 fn Walker.walk_loop(edit self, each: Loop, scope: ProofOnly<Scope>) fails Problem {
   spec demands = old @needs.demands + rules.in_loop(each, scope)
 
-  proved require @is_in(scope)
-    and are_matched(scope.tree, each.body)
-    and are_matched(scope.tree, each.otherwise)
+  proved require @is_in(scope) and @can_walk(:each(each))
   decreases (max_nesting - @depth, 2)
 
   claim if succeeds { @is_back_in(scope, old self) and @needs.demands == demands }
-  claim if fails Problem(problem) { rules.is_true_of(problem, demands) }
+  claim if fails Problem(problem) { (old self).may_report(problem, demands) }
 
   list = @use_path(each.list, :looped, scope)
   item = Value { slot: @needs.child(list.slot, :item, each.list.span), origin: @depth + 1 }
@@ -175,12 +183,11 @@ fn Walker.walk_loop(edit self, each: Loop, scope: ProofOnly<Scope>) fails Proble
 fn Walker.walk_choice(edit self, choice: Choice, scope: ProofOnly<Scope>) fails Problem {
   spec demands = old @needs.demands + rules.in_branches(choice.branches, choice.otherwise, scope)
 
-  proved require @is_in(scope) and are_matched(scope.tree, choice.otherwise)
-  proved require every branch in choice.branches { are_matched(scope.tree, branch.body) }
+  proved require @is_in(scope) and @can_walk(:choice(choice))
   decreases (max_nesting - @depth, 2)
 
   claim if succeeds { @is_back_in(scope, old self) and @needs.demands == demands }
-  claim if fails Problem(problem) { rules.is_true_of(problem, demands) }
+  claim if fails Problem(problem) { (old self).may_report(problem, demands) }
 
   outside = @guard_order.size
   spec var inner: Scope = scope
@@ -205,12 +212,14 @@ fn Walker.walk_branch(edit self, branch: Branch, formula: Formula, scope: ProofO
   spec demands =
     old @needs.demands + rules.in_block(branch.body, scope.given(branch.condition, true))
 
-  proved require @is_in(scope) and are_matched(scope.tree, branch.body)
+  proved require @is_in(scope)
+    and are_matched(scope.tree, branch.body)
+    and branch.lies_in(@needs.source)
   proved require is_formula_of(@needs, formula, branch.condition, scope.variables)
   decreases (max_nesting - @depth, 1)
 
   claim if succeeds { @is_back_in(scope, old self) and @needs.demands == demands }
-  claim if fails Problem(problem) { rules.is_true_of(problem, demands) }
+  claim if fails Problem(problem) { (old self).may_report(problem, demands) }
 
   outside = @guard_order.size
   @assume(formula, true, proof_only(branch.condition), scope)
@@ -222,11 +231,11 @@ fn Walker.walk_condition(edit self, condition: Condition, scope: ProofOnly<Scope
     fails Problem {
   spec demands = old @needs.demands + rules.in_condition(condition, scope)
 
-  proved require @is_in(scope)
+  proved require @is_in(scope) and condition.lies_in(@needs.source)
 
   claim if succeeds { @is_back_in(scope, old self) and @needs.demands == demands }
   claim if succeeds { is_formula_of(@needs, result, condition, scope.variables) }
-  claim if fails Problem(problem) { rules.is_true_of(problem, demands) }
+  claim if fails Problem(problem) { (old self).may_report(problem, demands) }
 
   match condition {
     :test_of(path) => :test_of(@use_path(path, :tested, scope))
@@ -245,11 +254,11 @@ fn Walker.walk_operands(
 ) -> List<Formula> fails Problem {
   spec demands = old @needs.demands + rules.in_operands(operands, continues_on, scope)
 
-  proved require @is_in(scope)
+  proved require @is_in(scope) and operands.all(operand => operand.lies_in(@needs.source))
 
   claim if succeeds { @is_back_in(scope, old self) and @needs.demands == demands }
   claim if succeeds { are_formulas_of(@needs, result, operands, scope.variables) }
-  claim if fails Problem(problem) { rules.is_true_of(problem, demands) }
+  claim if fails Problem(problem) { (old self).may_report(problem, demands) }
 
   outside = @guard_order.size
   var formulas = List<Formula>()
@@ -330,7 +339,7 @@ fn Walker.use_path(edit self, path: DataPath, role: Role, scope: ProofOnly<Scope
     fails Problem {
   spec demands = old @needs.demands + rules.in_path(path, role, scope)
 
-  proved require @is_in(scope)
+  proved require @is_in(scope) and path.lies_in(@needs.source)
 
   claim if succeeds {
     @has_stayed_in(scope, old self) and @needs.demands == demands
@@ -341,7 +350,7 @@ fn Walker.use_path(edit self, path: DataPath, role: Role, scope: ProofOnly<Scope
     stands_for(@needs, result, rules.place_of(path, scope.variables))
   }
 
-  claim if fails Problem(problem) { rules.is_true_of(problem, demands) }
+  claim if fails Problem(problem) { (old self).may_report(problem, demands) }
 
   first = path.names[0]
   var span = Span { ..path.span, end: path.span.start + first.size }
@@ -378,13 +387,14 @@ fn Walker.add_use(edit self, value: Value, role: Role, span: Span, scope: ProofO
 
   proved require @mirrors(scope) and stands_for(@needs, value, place_of(@needs, value))
   proved require @needs.are_fields_used(value.slot) and @needs.have_lists_items(none)
+  proved require span.lies_in(@needs.source)
 
   claim if succeeds {
     @has_stayed_in(scope, old self) and @needs.demands == demands
   }
 
   claim if succeeds { has_used(@needs, value, role) }
-  claim if fails Problem(problem) { rules.is_true_of(problem, demands) }
+  claim if fails Problem(problem) { (old self).may_report(problem, demands) }
 
   @needs.add_use(value.slot, Use {
     role,

@@ -7,6 +7,8 @@ spec fn Walker.is_in(self, scope: Scope) -> Bool { @mirrors(scope) and @needs.is
 // This much also holds partway through a path.
 spec fn Walker.mirrors(self, scope: Scope) -> Bool {
   @fragments.tree == scope.tree
+    and lie_in(scope.tree, @needs.source)
+    and if @included_at is some(tag) { tag.lies_in(@needs.source) }
     and 0 <= @depth <= max_nesting
     and @depth == scope.depth
     and @included_at == scope.included_at
@@ -25,6 +27,18 @@ spec fn Walker.has_stayed_in(self, scope: Scope, before: Walker) -> Bool {
 
 spec fn Walker.has_only_added_guards(self, before: Walker) -> Bool {
   @needs.extends(before.needs) and before.guard_order.is_prefix_of(@guard_order)
+}
+
+spec fn Walker.can_walk(self, node: Node) -> Bool {
+  fragments.is_matched_in(@fragments.tree, node) and node.lies_in(@needs.source)
+}
+
+spec fn Walker.can_walk_all(self, nodes: [Node]) -> Bool {
+  are_matched(@fragments.tree, nodes) and lie_in(nodes, @needs.source)
+}
+
+spec fn Walker.may_report(self, problem: Problem, demands: [Demand]) -> Bool {
+  rules.is_true_of(problem, demands) and problem.lies_in(@needs.source)
 }
 
 spec fn place_of(needs: Needs, value: Value) -> Place {

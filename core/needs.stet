@@ -26,6 +26,7 @@ pub type Needs {
   internal readonly slots: List<Slot>,
   internal readonly ids: ProofOnly<SpecMap<Route, SlotId>>,
   pub readonly demands: ProofOnly<List<Demand>>,
+  pub readonly source: ProofOnly<List<u8>>,
 }
   // The slots are a tree, with one for each route.
   claim @slots.size > 0 and @slots[0].route == :root and @slots[0].origin is none
@@ -62,11 +63,16 @@ pub type Needs {
       and any use in @slots[id].usage.uses { demand_of(demand.route, use) == demand }
   }
 
-internal fn Needs.new() -> Needs {
+  claim every slot in @slots {
+    every use in slot.usage.uses { use.lies_in(@source) }
+  }
+
+internal fn Needs.new(source: ProofOnly<List<u8>>) -> Needs {
   Needs {
     slots: [Slot { route: proof_only(:root) }],
     ids: proof_only(SpecMap<Route, SlotId>().with_entry(:root, SlotId(0))),
     demands: proof_only([]),
+    source,
   }
 }
 
@@ -75,7 +81,9 @@ internal fn Needs.root(self) -> SlotId { SlotId.at(@slots, 0) }
 
 // Finds a slot's child, or adds it. `span` is the place in the template that leads to it.
 internal fn Needs.child(edit self, parent: SlotId, step: Step, span: Span) -> SlotId fails Problem {
-  proved require @has(parent) and can_take(parent, @slots[parent].usage, step)
+  proved require @has(parent)
+    and can_take(parent, @slots[parent].usage, step)
+    and span.lies_in(@source)
 
   claim if succeeds {
     @has(result) and @route_of(result) == :below(@route_of(parent), step)
@@ -90,7 +98,7 @@ internal fn Needs.child(edit self, parent: SlotId, step: Step, span: Span) -> Sl
     @have_lists_items(none)
   }
 
-  claim if fails Problem(problem) { problem.kind == :too_deep }
+  claim if fails Problem(problem) { problem.kind == :too_deep and problem.lies_in(@source) }
 
   if @slots[parent].children.get(step) is some(child) { return child }
 
@@ -108,7 +116,7 @@ internal fn Needs.child(edit self, parent: SlotId, step: Step, span: Span) -> Sl
 internal fn Needs.add_use(edit self, id: SlotId, use: Use) fails Problem {
   spec demands = old @demands + [demand_of((old self).route_of(id), use)]
 
-  proved require @has(id) and @route_of(id) != :root
+  proved require @has(id) and @route_of(id) != :root and use.lies_in(@source)
 
   claim @extends(old self)
   claim if succeeds { @demands == demands }
@@ -121,7 +129,9 @@ internal fn Needs.add_use(edit self, id: SlotId, use: Use) fails Problem {
     @have_lists_items(if use.role is :looped { id } else { none })
   }
 
-  claim if fails Problem(problem) { rules.is_true_of(problem, demands) }
+  claim if fails Problem(problem) {
+    rules.is_true_of(problem, demands) and problem.lies_in(@source)
+  }
 
   @slots[id].usage.add(use) catch conflict { fail conflict_problem(@path_of(id), conflict) }
   @demands = proof_only(@demands + [demand_of(@slots[id].route, use)])

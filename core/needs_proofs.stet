@@ -8,7 +8,7 @@ internal spec fn Needs.route_of(self, id: SlotId) -> Route { @slots.get(Int(id))
 
 // The slots that it had before still stand for the same routes.
 internal spec fn Needs.extends(self, before: Needs) -> Bool {
-  @slots.size >= before.slots.size and every id: SlotId {
+  @source == before.source and @slots.size >= before.slots.size and every id: SlotId {
     if before.has(id) { @route_of(id) == before.route_of(id) }
   }
 }

@@ -80,3 +80,7 @@ pub fn Usage.is_optional(self) -> Bool {
 pub spec fn clash(a: Role, b: Role) -> Bool {
   a != b and a is :printed | :looped | :opened and b is :printed | :looped | :opened
 }
+
+pub spec fn Use.lies_in(self, source: [u8]) -> Bool {
+  @span.lies_in(source) and if @included_at is some(tag) { tag.lies_in(source) }
+}
