@@ -2,6 +2,10 @@
 
 pub module
 
+// Customers write the input, so each index, sum and loop in the package has to be proved.
+must only panic explicitly
+must terminate
+
 import scan
 import ./core/compare
 import ./core/fragments

@@ -1,7 +1,5 @@
 // Compares what a template needs with what its caller provides.
 
-must only panic explicitly
-
 part compare_proofs
 
 import ./needs { Needs, SlotId }

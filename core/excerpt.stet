@@ -11,6 +11,8 @@ const searched_bytes = shown_bytes + 4
 
 // Returns the line that a span starts on, and below it a line that underlines the span.
 internal fn underlined(source: Str, span: Span, note: Str) -> Text {
+  proved require source.is_boundary(span.start)
+
   before = printable(line_before(source, span.start))
   after = line_after(source, span.start)
   marked = printable(after.first_bytes(span.end - span.start))
@@ -23,12 +25,16 @@ internal fn underlined(source: Str, span: Span, note: Str) -> Text {
 }
 
 fn line_before(source: Str, at: Size) -> Text {
+  proved require source.is_boundary(at)
+
   (only_line, last_line) = source[..at].last_bytes(searched_bytes).cut_last('\n')
   line = last_line else only_line
   if line.size > shown_bytes { "…{line.last_bytes(shown_bytes)}" } else { line }
 }
 
 fn line_after(source: Str, at: Size) -> Text {
+  proved require source.is_boundary(at)
+
   line = source[at..].first_bytes(searched_bytes).cut('\n').0.trim_suffix("\r")
   if line.size > shown_bytes { "{line.first_bytes(shown_bytes)}…" } else { line }
 }

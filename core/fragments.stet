@@ -1,7 +1,5 @@
 // Checks that a template's fragments and the tags that include them fit together.
 
-must only panic explicitly
-
 import graph
 import ./problem { Label, Problem }
 import ./tree { Fragment, Include, Node, lie_in }

@@ -11,7 +11,9 @@ import ./needs { Needs }
 import ./problem { Problem }
 import ./rules { Demand, Place, Scope, Variables }
 import ./span { Span }
-import ./tree { Branch, Choice, Condition, DataPath, Include, Loop, Node, lie_in, max_nesting }
+import ./tree {
+  Branch, Choice, Condition, DataPath, Fragment, Include, Loop, Node, lie_in, max_nesting,
+}
 import ./usage { Role, Use }
 
 type Walker {
@@ -114,15 +116,11 @@ fn Walker.walk_include(edit self, include: Include, scope: ProofOnly<Scope>) fai
   }
 
   @included_bytes += fragment.size
-  parameters = @pass_arguments(fragment.parameters, include.arguments, scope)
+  parameters = @pass_arguments(fragment, include, scope)
   outer_variables = replace(edit @variables, parameters)
   outer_include = @included_at
   @included_at = outer_include else include.tag
-  @walk_inside(
-    include.tag,
-    fragment.body,
-    proof_only(scope.in_fragment(fragment.parameters, include)),
-  )
+  @walk_inside(include.tag, fragment.body, proof_only(scope.in_fragment(fragment, include)))
   @included_at = outer_include
   @variables = outer_variables
 }
@@ -130,29 +128,33 @@ fn Walker.walk_include(edit self, include: Include, scope: ProofOnly<Scope>) fai
 // Returns the value that each parameter stands for.
 fn Walker.pass_arguments(
   edit self,
-  names: [Text],
-  arguments: [DataPath],
+  fragment: Fragment,
+  include: Include,
   scope: ProofOnly<Scope>,
 ) -> Map<Text, Value> fails Problem {
-  spec demands = old @needs.demands + rules.in_arguments(arguments, scope)
+  spec demands = old @needs.demands + rules.in_arguments(include.arguments, scope)
 
-  proved require @is_in(scope) and names.size == arguments.size
-  proved require arguments.all(path => path.lies_in(@needs.source))
+  proved require @is_in(scope) and fragment.parameters.size == include.arguments.size
+  proved require include.arguments.all(path => path.lies_in(@needs.source))
 
   claim if succeeds { @is_back_in(scope, old self) and @needs.demands == demands }
   claim if succeeds {
-    are_variables(@needs, result, rules.bound(names, arguments, names.size, scope.variables))
+    are_variables(
+      @needs,
+      result,
+      rules.bound(fragment, include, fragment.parameters.size, scope.variables),
+    )
   }
 
   claim if fails Problem(problem) { (old self).may_report(problem, demands) }
 
   var parameters = Map<Text, Value>()
-  for i, name in names {
+  for i, name in fragment.parameters {
     invariant @is_back_in(scope, old self)
-    invariant @needs.demands + rules.in_arguments(arguments[i..], scope) == demands
-    invariant are_variables(@needs, parameters, rules.bound(names, arguments, i, scope.variables))
+    invariant @needs.demands + rules.in_arguments(include.arguments[i..], scope) == demands
+    invariant are_variables(@needs, parameters, rules.bound(fragment, include, i, scope.variables))
 
-    parameters[name] = @use_path(arguments[i], :passed, scope)
+    parameters[name] = @use_path(include.arguments[i], :passed, scope)
   }
 
   parameters
@@ -360,7 +362,7 @@ fn Walker.use_path(edit self, path: DataPath, role: Role, scope: ProofOnly<Scope
     invariant @has_stayed_in(scope, old self)
     invariant @needs.are_fields_used(value.slot) and @needs.have_lists_items(none)
     invariant @needs.demands + rules.in_path_from(path, i, role, scope) == demands
-    invariant stands_for(@needs, value, rules.place_at(path.names, i, scope.variables))
+    invariant stands_for(@needs, value, rules.place_at(path, i, scope.variables))
     invariant rules.spot_of(span) == rules.demand_at(path, i, role, scope).spot
 
     @add_use(value, :opened, span, scope)

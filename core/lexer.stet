@@ -154,7 +154,8 @@ spec fn closes_at(source: [u8], start: Int, braces: Int) -> Bool {
 
 // The tags come in order, and none is passed over as literal text.
 pub spec fn are_tags(source: [u8], tags: [Tag]) -> Bool {
-  every tag in tags { is_tag(source, tag) }
+  source.size <= Size.max_items()
+    and every tag in tags { is_tag(source, tag) }
     and every i in 0..=tags.size { is_gap(source, tags.get(i - 1), tags.get(i)) }
 }
 

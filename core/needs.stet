@@ -149,6 +149,7 @@ fn conflict_problem(path: Str, conflict: Conflict) -> Problem {
 // Spells a path from the root, such as "orders[].total".
 // allow(deep-input): it goes up the slots, whose depth max_nesting limits.
 internal fn Needs.path_of(self, id: SlotId) -> Text {
+  proved require @has(id)
   decreases Int(id)
 
   claim result == rules.spelled(@slots[id].route)

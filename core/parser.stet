@@ -1,7 +1,5 @@
 // Puts a template's text and tags together as a tree.
 
-must only panic explicitly
-
 import ./lexer { Tag }
 import ./problem { Label, Problem }
 import ./span { Locator, Span }

@@ -5,7 +5,9 @@ import ./needs { Step }
 import ./problem { Label, Problem }
 import ./shape { Record, Shape }
 import ./span { Span }
-import ./tree { Branch, Condition, DataPath, Include, Loop, Node, max_nesting, size_through }
+import ./tree {
+  Branch, Condition, DataPath, Fragment, Include, Loop, Node, max_nesting, size_through,
+}
 import ./usage { Kind, Role, Use }
 
 // A path from the root of the data, such as orders[].total.
@@ -90,7 +92,7 @@ internal spec fn in_include(include: Include, scope: Scope) -> [Demand] {
 
   fragment = definition(scope.tree, include.name) else return []
   in_arguments(include.arguments, scope)
-    + in_block(fragment.body, scope.in_fragment(fragment.parameters, include))
+    + in_block(fragment.body, scope.in_fragment(fragment, include))
 }
 
 internal spec fn in_arguments(arguments: [DataPath], scope: Scope) -> [Demand] {
@@ -130,7 +132,7 @@ internal spec fn in_path_from(path: DataPath, at: Int, role: Role, scope: Scope)
 internal spec fn demand_at(path: DataPath, at: Int, role: Role, scope: Scope) -> Demand {
   require 0 <= at < path.names.size
 
-  place = place_at(path.names, at, scope.variables)
+  place = place_at(path, at, scope.variables)
   Demand {
     route: place.route,
     role,
@@ -141,19 +143,20 @@ internal spec fn demand_at(path: DataPath, at: Int, role: Role, scope: Scope) ->
 }
 
 internal spec fn place_of(path: DataPath, variables: Variables) -> Place {
-  place_at(path.names, path.names.size - 1, variables)
+  place_at(path, path.names.size - 1, variables)
 }
 
 // A first name is a variable if there's one of that name, and otherwise a field of the root.
-internal spec fn place_at(names: [Text], at: Int, variables: Variables) -> Place {
-  require 0 <= at < names.size
+internal spec fn place_at(path: DataPath, at: Int, variables: Variables) -> Place {
+  require 0 <= at < path.names.size
 
+  name = path.names[at]
   if at == 0 {
-    return variables.get(names[0]) else Place { route: :below(:root, :field(names[0])), origin: 0 }
+    return variables.get(name) else Place { route: :below(:root, :field(name)), origin: 0 }
   }
 
-  outer = place_at(names, at - 1, variables)
-  Place { route: :below(outer.route, :field(names[at])), origin: outer.origin }
+  outer = place_at(path, at - 1, variables)
+  Place { route: :below(outer.route, :field(name)), origin: outer.origin }
 }
 
 internal spec fn Scope.deeper(self) -> Scope { Scope { ..self, depth: @depth + 1 } }
@@ -164,24 +167,27 @@ internal spec fn Scope.in_body_of(self, each: Loop) -> Scope {
 }
 
 // A fragment's only variables are its parameters.
-internal spec fn Scope.in_fragment(self, parameters: [Text], include: Include) -> Scope {
+internal spec fn Scope.in_fragment(self, fragment: Fragment, include: Include) -> Scope {
   Scope {
     ..self,
-    variables: bound(parameters, include.arguments, parameters.size, @variables),
+    variables: bound(fragment, include, fragment.parameters.size, @variables),
     included_at: @included_at else include.tag,
   }
 }
 
 // What the first `count` parameters stand for.
 internal spec fn bound(
-  parameters: [Text],
-  arguments: [DataPath],
+  fragment: Fragment,
+  include: Include,
   count: Int,
   outer: Variables,
 ) -> Variables {
-  if count <= 0 or count > min(parameters.size, arguments.size) { return SpecMap<Text, Place>() }
-  bound(parameters, arguments, count - 1, outer)
-    .with_entry(parameters[count - 1], place_of(arguments[count - 1], outer))
+  if not 0 < count <= min(fragment.parameters.size, include.arguments.size) {
+    return SpecMap<Text, Place>()
+  }
+
+  argument = place_of(include.arguments[count - 1], outer)
+  bound(fragment, include, count - 1, outer).with_entry(fragment.parameters[count - 1], argument)
 }
 
 internal spec fn Scope.given(self, condition: Condition, held: Bool) -> Scope {

@@ -27,8 +27,12 @@ pub fn Record.parse(notation: Str) -> Record fails ParseError {
   record
 }
 
-// allow(may-not-terminate): each cycle passes read_shape, which stops at max_nesting.
+// allow(deep-input): each cycle passes read_shape, which stops at max_nesting.
 fn read_fields(edit input: Scanner, depth: Int) -> Record fails ParseError {
+  decreases (max_nesting - depth, 1)
+
+  claim input.remaining() <= old input.remaining()
+
   var fields = Map<Text, Shape>()
   while not input.eat_token("}") {
     _ = input.skip_to_token()
@@ -45,6 +49,10 @@ fn read_fields(edit input: Scanner, depth: Int) -> Record fails ParseError {
 }
 
 fn read_shape(edit input: Scanner, depth: Int) -> Shape fails ParseError {
+  decreases (max_nesting - depth, 0)
+
+  claim input.remaining() <= old input.remaining()
+
   if depth > max_nesting {
     fail input.error("data can't be nested more than {max_nesting} deep")
   }
@@ -66,23 +74,30 @@ fn read_shape(edit input: Scanner, depth: Int) -> Shape fails ParseError {
   if input.eat_token("?") { :optional(shape) } else { shape }
 }
 
-// allow(may-not-terminate): it only goes down into the value that it prints.
 pub Record is Shown {
-  fn text(self) -> Text {
-    fields = @fields.map((name, shape) => "{name}: {shape}")
-    "\{{fields.join(", ")}}"
-  }
+  fn text(self) -> Text { record_notation(self) }
 }
 
 pub Shape is Shown {
-  fn text(self) -> Text {
-    match self {
-      :flag => "flag"
-      :text => "text"
-      :list(item) => "[{item}]"
-      :record(record) => "{record}"
-      :optional(:optional(inner)) => "{Shape.optional(inner)}"
-      :optional(inner) => "{inner}?"
+  fn text(self) -> Text { notation_of(self) }
+}
+
+fn record_notation(record: Record) -> Text {
+  var fields = List<Text>()
+  for name, shape in record.fields { fields.push("{name}: {notation_of(shape)}") }
+  "\{{fields.join(", ")}}"
+}
+
+fn notation_of(shape: Shape) -> Text {
+  match shape {
+    :flag => "flag"
+    :text => "text"
+    :list(item) => "[{notation_of(item)}]"
+    :record(record) => record_notation(record)
+    :optional(inner) => if inner is :optional(_) {
+      notation_of(inner)
+    } else {
+      "{notation_of(inner)}?"
     }
   }
 }

@@ -1,7 +1,5 @@
 // Reads what's inside one tag.
 
-must only panic explicitly
-
 import scan
 import ./lexer { Tag, whitespace }
 import ./names { eat_name, name_bytes }
@@ -109,6 +107,8 @@ fn TagReader.parameters(edit self) -> List<Text> {
 
   var parameters = Set<Text>()
   while @has_another_item(parameters.size) {
+    decreases @input.remaining()
+
     name = @name()
     if parameters.has(name) {
       fail problem.at(
@@ -127,12 +127,24 @@ fn TagReader.parameters(edit self) -> List<Text> {
 fn TagReader.include(edit self) -> Include {
   name = @name()
   var arguments = List<DataPath>()
-  while @has_another_item(arguments.size) { arguments.push(@path()) }
+  while @has_another_item(arguments.size) {
+    decreases @input.remaining()
+
+    arguments.push(@path())
+  }
+
   Include { name, arguments, tag: @tag }
 }
 
 // Reads the punctuation of a list such as "(a, b)", which can be left out if it's empty.
 fn TagReader.has_another_item(edit self, items_read: Size) -> Bool {
+  claim @locator.source == old @locator.source
+  claim if succeeds {
+    @input.remaining() <= old @input.remaining() - if result { 1 } else { 0 }
+  }
+
+  claim if fails Problem(problem) { problem.lies_in(@locator.source) }
+
   if items_read == 0 { return @eat("(") and not @eat(")") }
   if @eat(")") { return false }
   if not @eat(",") { fail @expected("a comma or a closing parenthesis") }
@@ -203,6 +215,7 @@ fn TagReader.quoted(edit self) -> Literal {
 }
 
 fn TagReader.path(edit self) -> DataPath {
+  claim @input.remaining() <= old @input.remaining()
   claim if succeeds { result.lies_in(@locator.source) }
   claim if fails Problem(problem) { problem.lies_in(@locator.source) }
 
@@ -223,6 +236,7 @@ fn TagReader.path(edit self) -> DataPath {
 fn TagReader.name(edit self) -> Text {
   claim if succeeds { tree.is_written_before(result, @locator.source, @position()) }
   claim if succeeds { @locator.source.is_boundary(@position() - result.size) }
+  claim @input.remaining() <= old @input.remaining()
   claim if fails Problem(problem) { problem.lies_in(@locator.source) }
 
   @skip_spaces()

@@ -1,5 +1,8 @@
 // What a program does when a customer saves a template. It tries three drafts of a shipping notice.
 
+// This proves that `explain` accepts each problem that the package reports.
+must only panic explicitly
+
 import templateshape { Record }
 
 const order_data = `{customer: {name: text, nickname: text?}, lines: [{title: text, note: text?}]}`
@@ -11,6 +14,7 @@ const drafts = [
     + `Hi {{customer.name}}! {{#each lines as line}}{{line.title}}{{> note(line.note)}} {{/each}}`,
 ]
 
+// allow(slow-guard): `explain` looks at each label anyway.
 fn save(source: Str, provided: Record) {
   template = templateshape.analyze(source) catch mistake {
     Console.print(mistake.explain(source))
