@@ -49,6 +49,13 @@ fn fragment_ring(count: Int) -> Text {
     .join("")
 }
 
+// Blocks, a condition and a path that are each as deep as they may be, one inside the other. The
+// proofs don't cover the size of the stack.
+fn deepest_nesting() -> Text {
+  condition = "(a or a and ".repeat(64) + "b" + ".b".repeat(63) + ")".repeat(64)
+  tag("#if a").repeat(63) + tag("#if {condition}") + tag("/if").repeat(64)
+}
+
 fn main() {
   many = names(100_000)
   run("one path on one line", tag("a").repeat(200_000), "1")
@@ -76,6 +83,8 @@ fn main() {
     "60000",
   )
   run("fragments that double", doubling_fragments(60), "too_large")
+  run("fragments that double, just within the limit", doubling_fragments(13), "1")
+  run("the deepest nesting, many times over", deepest_nesting().repeat(500), "2")
   run("a ring of fragments", fragment_ring(25_000), "bad_fragment")
   run("unclosed blocks", tag("#if a").repeat(100_000), "too_deep")
   run("an unclosed comment", `{{!-- ` + "}".repeat(1_000_000), "syntax")
