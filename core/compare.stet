@@ -53,8 +53,6 @@ fn compare_fields(needs: Needs, id: SlotId, provided: Record, edit findings: Lis
 
   fields = needs.fields_of(id)
   for i, (name, field) in fields {
-    invariant findings.size >= old findings.size
-    invariant if lie_in(old findings, needs.source) { lie_in(findings, needs.source) }
     invariant (findings.size == old findings.size)
       == every j in 0..i { agrees(needs, fields[j].1, provided.fields.get(fields[j].0)) }
 

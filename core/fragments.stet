@@ -81,12 +81,6 @@ fn check_for_cycles(by_name: ByName) fails Problem {
 
   var labels = List<Label>()
   for i, name in cycle {
-    invariant every source: List<u8> {
-      if bodies_lie_in(by_name, source) {
-        labels.all(label => label.span.lies_in(source) and label.included_at is none)
-      }
-    }
-
     next = cycle[(i + 1) % cycle.size]
     includes = includes_in(by_name.get(name)?.body else not_a_cycle())
     include = includes.first_where(each => each.name == next) else not_a_cycle()
@@ -120,14 +114,6 @@ fn includes_in(nodes: [Node]) -> List<read Include> {
 
   var includes = List<read Include>()
   for i, node in nodes {
-    invariant every tree: List<Node> {
-      if all_matched(tree, includes) { are_matched(tree, nodes[..i]) }
-    }
-
-    invariant every source: List<u8> {
-      if lie_in(nodes, source) { tags_lie_in(includes, source) }
-    }
-
     match node {
       :literal(_) | :variable(_) | :comment(_) => {}
       :each(each) => {

@@ -269,7 +269,6 @@ fn Walker.walk_operands(
     invariant @is_in(inner) and @has_only_added_guards(old self)
     invariant identical(inner, Scope { ..scope, outcomes: inner.outcomes })
     invariant @needs.demands + rules.in_operands(operands[i..], continues_on, inner) == demands
-    invariant are_formulas_of(@needs, formulas, operands[..i], scope.variables)
 
     formula = @walk_condition(operand, proof_only(inner))
     @assume(formula, continues_on, proof_only(operand), proof_only(inner))

@@ -52,12 +52,9 @@ fn tag_at(source: [u8], start: Size) -> Tag fails UnclosedTag {
   trims_before = source.get(start + 2) == '~'
   inside_start = if trims_before { start + 3 } else { start + 2 }
   is_long_comment = source[source.skip(inside_start, whitespace)..].starts_with("!--")
-  prove inside_start == inside_from(source, start)
-  prove is_long_comment == opens_long_comment(source, start)
 
   var at = inside_start
   while source[at..].find_bytes("}}") is some(distance) {
-    invariant inside_start <= at <= source.size
     invariant every earlier in start + 2..at { not closes_at(source, start, earlier) }
 
     braces = at + distance
@@ -67,12 +64,10 @@ fn tag_at(source: [u8], start: Size) -> Tag fails UnclosedTag {
 
     trims_after = braces > inside_start and source[braces - 1] == '~'
     inside = Range { start: inside_start, end: if trims_after { braces - 1 } else { braces } }
-    prove inside.end == inside_to(source, start, braces)
     if not is_long_comment or source[inside.start..inside.end].ends_with("--") {
       return Tag { range: Range { start, end: braces + 2 }, inside, trims_before, trims_after }
     }
 
-    prove not closes_at(source, start, braces)
     at = braces + 1
   }
 
@@ -193,6 +188,4 @@ pub proof fn splits_no_character(source: Str, tag: Tag) {
   claim source.is_boundary(tag.range.start) and source.is_boundary(tag.range.end)
   claim source.is_boundary(tag.inside.start)
   claim source.is_boundary(tag.inside.end) and source.is_boundary(tag.inside.end + 1)
-
-  utf8_match(source, "}}", tag.range.end - 2)
 }

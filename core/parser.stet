@@ -117,8 +117,6 @@ fn Parser.finish_choice(edit self, take first: Condition, first_tag: Span, depth
   opening = Opening { block: :choice, tag: first_tag }
   var branches = List<Branch>(), condition = first, tag = first_tag
   loop {
-    invariant @has_read(old self, texts_of_branches(branches))
-    invariant branches.all(branch => branch.lies_in(@source))
     invariant condition.lies_in(@source) and tag.lies_in(@source)
     decreases @tags.size - @tags_read
 

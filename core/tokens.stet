@@ -224,7 +224,6 @@ fn TagReader.path(edit self) -> DataPath {
   var names: List<Text> = [@name()]
   while @input.eat(".") {
     invariant names.size > 0 and @position() == start + tree.size_through(names, names.size - 1)
-    invariant tree.are_written_at(names, @locator.source, start)
 
     names.push(eat_name(edit @input) else fail @expected("a name after the dot"))
   }
