@@ -76,12 +76,36 @@ A test passes if its value is present, and isn't false or empty. `and` and `or` 
 | `text?` | A value that may be absent. A template's field is optional only if a test for it guards every use. |
 
 ## What's proved
-- No `{{` is passed over as literal text. Of the text between two tags, nothing is dropped but whitespace beside a trim mark, and a mark drops all of that. Finding where a tag ends, and copying the text into the tree, are only tested.
-- Whatever the data, a condition is only taken to guard a value if that value's test must have passed.
-- Among the uses that were found for a path:
-  - It's a conflict exactly when two of them need different kinds, and the conflict holds two that do.
-  - The path is optional exactly when each is guarded, is a test, or only passes the value to a fragment.
-  - The path agrees with the data exactly when it's provided, and each use would be safe.
+These hold for every source and every provided shape, of what `analyze`, `parse` and `disagreements` return.
+
+**Text**
+- No `{{` is passed over as literal text, and a tag ends at the first `}}` that can close it.
+- Of the text between two tags, nothing is dropped but whitespace beside a trim mark, and a mark drops all of that.
+- The tree's literals are exactly that text and the text of quoted tags, once each and in order. Which block each is in, and what the other tags are read as, are only tested.
+
+**Uses.** core/rules.stet says plainly which uses a tree makes of its data. There a loop variable ends with its loop's body, a guard ends with its branch, and a fragment's only variables are its parameters. The package finds exactly those uses, and the rest is proved about them.
+- A use is only called guarded if, whatever the data, the conditions that lead to it mean that a test of that same value has passed.
+- The shape has each path that's used, with the kind that its uses need, and no other path but the items of its lists. A path is optional exactly when each of its uses is guarded, is a test, or only passes the value to a fragment.
+- A template that uses one path as two of text, a list and a record is never accepted. A conflict names such a path, and points at two uses that clash. A template that parses is otherwise only refused as `bad_fragment`, `too_deep` or `too_large`. That it deserves one of those three is only tested.
+- There's no disagreement exactly when each use finds its path provided, as the kind that it needs, and can do without the value if that may be absent.
+
+**Places**
+- Each span in the tree or in a problem covers whole characters of the source, and has the right line and column. So `explain` accepts each problem with its own source. A path's span is where its names are written. Which place a problem other than a conflict points at is only tested.
+
+**Crashes and hangs**
+- Every loop and recursion ends.
+- No index, slice, sum or contract in the package's own code can fail, apart from a 64-bit counter or the limit of 2³² paths. This doesn't cover memory, the stack, time, or the inside of the libraries that it calls.
+
+`stet add` counts without these proofs, so it still reports 29 unproved guards and 9 loops, which the claims rule out. Your program proves them again when it adds the package, which takes about half a minute.
+
+## What's checked at run time
+- `explain` panics if you pass it another source, which doesn't hold the problem's spans.
+- The three calls of `panic` that `stet add` reports are one assumption: that the graph library returns a real cycle when fragments include each other. That's tested on every way that three fragments can.
 
 ## What's only tested
-Parsing, locations and messages are only tested. So are finding the uses and their guards through loops and fragments, and walking the paths to build and compare shapes. Generated templates are compared with a plain model, and are run on generated data to see that an accepted one never breaks. That no input crashes or hangs the package is tested with damaged templates and hostile megabyte ones. Bounds and overflow are checked at run time.
+- **Parsing** of tags and blocks, by examples and by generated templates whose tree is known. The same goes for the notation of shapes, and examples check the messages and the limits.
+- **Disagreements' kinds, paths, order and labels,** against a plain model (tests/model.tests). It also checks the shape, and which conflict comes first.
+- **That an accepted template renders,** even with `never_provided` let through. A strict renderer runs generated templates on generated data. Those have nested fragments, and conditions of several operands.
+- **Time and stack,** by hostile megabyte templates and the deepest nesting that's allowed (test/large.stet).
+
+After changing a proof, also run slow/as_dependency.sh, which checks that it holds in a program that imports the package.
