@@ -85,6 +85,17 @@ test "an unclosed comment can't swallow the next tag" {
     == `1:1: a comment with a tag in it is written {{!-- like this --}}`
 }
 
+test "a long comment can't swallow the text up to the next comment, or leak its own end" {
+  source = each(
+    `A{{!-- greeting }}Hi {{name}}{{!-- footer --}}`,
+    `A{{ !-- greeting -- }}Hi {{name}}{{~ !-- footer --~}}`,
+    `A{{!-- off for now {{!-- ask legal --}} 90% off --}}`,
+    `A{{!-- off for now {{! ask legal --}} 90% off --}}`,
+  )
+
+  expect parsed(source) == "1:2: this comment isn't closed by --}} before the next one opens"
+}
+
 test "loops and conditions nest, and may have an else" {
   expect parsed(`{{#each a.b as c}}{{#if c}}x{{/if}}{{else}}y{{/each}}z`)
     == "each(a.b as c: if(c: 'x' | ) | 'y') 'z'"
