@@ -61,6 +61,36 @@ fn trimmed(text: Str, at_start: Bool, at_end: Bool) -> Text {
   if at_end { rest.trim_end_chars(blank) } else { rest }
 }
 
+table Part       | source: Str              | sent: Str {
+  text           | "Hi!--"                  | "Hi!--"
+  variable       | `{{a}}`                  | ""
+  quoted         | `{{"{{"}}`               | `{{`
+  comment        | `{{! note }}`            | ""
+  dashed_comment | `{{! note --}}`          | ""
+  long_comment   | `{{!-- on {{a}} --}}`    | ""
+  padded_comment | `{{~ !-- on {{a}} --~}}` | ""
+  empty_comment  | `{{!--}}`                | ""
+}
+
+fn written(parts: [Part]) -> Text { parts.map(part => part.source).join("") }
+
+test "what's commented out is never sent, and the rest is never lost without a refusal" (
+  before: List<Part>,
+  hidden: List<Part>,
+  after: List<Part>,
+) {
+  ending = each("--}}", "--~}}", "}}", "-- }}", "-}}", "--}", "")
+  source = written(before) + `{{!-- ` + written(hidden) + " " + ending + written(after)
+  nodes = parse(source) catch problem {
+    can_nest = hidden.all(part => part is :text | :variable | :quoted | :comment)
+    expect problem.kind == :syntax and not (can_nest and ending is "--}}" | "--~}}")
+    expect problem.labels[0].span.start == written(before).size
+    return
+  }
+
+  expect literals(nodes).join("") == (before + after).map(part => part.sent).join("")
+}
+
 const pieces = [
   `{{`,
   "}}",
