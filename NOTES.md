@@ -34,5 +34,7 @@
 - A fragment that's never included adds nothing to the shape, so it can't have a conflict.
 - Every branch counts toward the shape, even one that could never be taken.
 - A `{{! … }}` comment with `{{` in it is refused, since it would swallow a tag or leak its own end.
+  So is a `{{!-- … --}}` comment in which another comment opens and isn't closed. Long comments don't
+  nest.
 - A backslash escapes nothing, `{{{a}}}` is refused, and a tag alone on a line leaves its line end.
 - Lines end at LF, and columns count characters from 1.

@@ -193,6 +193,11 @@ fn TagReader.operand(edit self, depth: Int) -> Condition fails Problem {
 fn TagReader.comment(edit self) -> Comment {
   text = @input.eat_chars_while(_ => true)
   if text.strip_prefix("--") is some(long) {
+    // This one is either unclosed and has swallowed text, or would leak its end into the message.
+    if leaves_comment_open(long) {
+      fail problem.at(@tag, :syntax, "this comment isn't closed by --}} before the next one opens")
+    }
+
     return Comment { text: long.trim_suffix("--"), tag: @tag }
   }
 
@@ -202,6 +207,19 @@ fn TagReader.comment(edit self) -> Comment {
   }
 
   Comment { text, tag: @tag }
+}
+
+// Whether a comment opens in this text of a long comment, and would have to share its end. A long
+// one always would, and a short one would unless "}}" follows it.
+fn leaves_comment_open(text: Str) -> Bool {
+  last_stretch = text.cut_last_text("}}").1 else text
+  has_tag_starting(text, "!--") or has_tag_starting(last_stretch, "!")
+}
+
+fn has_tag_starting(text: Str, symbol: Str) -> Bool {
+  after_braces = text.cut_text(`{{`).1 else return false
+  after_braces.split_text(`{{`)
+    .any(inside => inside.trim_prefix("~").trim_start_chars(whitespace).starts_with(symbol))
 }
 
 // Quotes are how a template prints two opening braces.

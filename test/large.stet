@@ -88,4 +88,5 @@ fn main() {
   run("a ring of fragments", fragment_ring(25_000), "bad_fragment")
   run("unclosed blocks", tag("#if a").repeat(100_000), "too_deep")
   run("an unclosed comment", `{{!-- ` + "}".repeat(1_000_000), "syntax")
+  run("a comment full of braces", `{{!-- ` + `{`.repeat(1_000_000) + "--}}", "0")
 }

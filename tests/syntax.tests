@@ -96,6 +96,11 @@ test "a long comment can't swallow the text up to the next comment, or leak its 
   expect parsed(source) == "1:2: this comment isn't closed by --}} before the next one opens"
 }
 
+test "a long comment may hold short comments, and braces that open no comment" {
+  text = each(` {{! a }} {{b}} `, ` {{ opens a tag `, `!-- <!-- a --> `, `--- {!-- `)
+  expect parsed(`{{!--` + text + "--}}") == "comment({text})"
+}
+
 test "loops and conditions nest, and may have an else" {
   expect parsed(`{{#each a.b as c}}{{#if c}}x{{/if}}{{else}}y{{/each}}z`)
     == "each(a.b as c: if(c: 'x' | ) | 'y') 'z'"
