@@ -83,3 +83,9 @@ test "a fragment's problems come after its arguments', in the order that it's fo
   expect paths(`{{#fragment g}}{{b}}{{/fragment}}{{#fragment f}}{{a}}{{> g}}{{/fragment}}{{> f}}`)
     == ["a", "b"]
 }
+
+test "a use is shown once for each outermost include, however often that reaches it" {
+  fragments = `{{#fragment g}}{{a}}{{/fragment}}{{#fragment f}}{{> g}}{{> g}}{{/fragment}}`
+  expect found(fragments + `{{> f}}{{> g}}`)
+    == [`a isn't provided: [a] printed as text via {{> f}}, [a] printed as text via {{> g}}`]
+}
