@@ -227,14 +227,14 @@ fn Model.blame(self, use: Use, offers: Map<Text, Offer>) -> ProblemKind? {
   if offer.is_optional and not use.is_safe { :may_be_absent } else { none }
 }
 
-// One for each path, in the order that the template reaches their first causes.
+// One for each path, in the order that the template reaches their first causes. No label repeats.
 fn Model.disagreements(self, provided: Record) -> List<Report> {
   var offers = Map<Text, Offer>(), reports = Map<Text, Report>()
   add_offers(edit offers, "", :record(provided), false)
   for use in @uses {
     kind = @blame(use, offers) else continue
     reports.get_or_insert(use.path, Report { kind, path: use.path, labels: [] }).labels
-      .push(use.label)
+      .push_unique(use.label)
   }
 
   reports.values()
