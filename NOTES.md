@@ -24,7 +24,8 @@
 - A template with several mistakes of its own is told of one at a time. Disagreements come all at
   once, and none is reported below a path that's missing or of the wrong kind.
 - Disagreements, and the uses that each shows, come in the order that the template reaches them. An
-  include's arguments come first, and then its fragment, wherever that's defined.
+  include's arguments come first, and then its fragment, wherever that's defined. A use in a
+  fragment is shown once for each outermost include that leads to it.
 - A name has ASCII letters, digits, `_` and `-`, and begins with a letter or `_`. The words `and`, `as`,
   `else`, `not` and `or` can only be names after a dot.
 - A loop variable or a parameter hides a field or an outer variable of the same name. A loop's `else`

@@ -3,7 +3,7 @@
 part compare_proofs
 
 import ./needs { Needs, SlotId }
-import ./problem { Problem, ProblemKind }
+import ./problem { Label, Problem, ProblemKind }
 import ./rules { Route, shape_at }
 import ./shape { Record, Shape }
 import ./tree { max_nesting }
@@ -127,8 +127,18 @@ fn Mismatch.finding(self, take path: Text, usage: Usage, offer: Offer?) -> Findi
   }
 
   causes = usage.uses.filter(use => @is_caused_by(use))
-  labels = causes.map(use => use.label())
+  labels = labels_of(causes)
   Finding { problem: Problem { kind: @kind, message, labels, path }, first_use: causes[0].number }
+}
+
+// A fragment that another includes twice has each of its uses twice, but they're shown once.
+fn labels_of(uses: [Use]) -> List<Label> {
+  claim result.is_empty() == uses.is_empty()
+  claim every label in result {
+    any use in uses { use.label() == label }
+  }
+
+  Set.of(uses.map(use => use.label())).keys()
 }
 
 fn Mismatch.is_caused_by(self, use: Use) -> Bool {
