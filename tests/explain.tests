@@ -1,4 +1,4 @@
-import templateshape { analyze }
+import templateshape { Record, analyze }
 
 fn explained(source: Str) -> List<Text> {
   _ = analyze(source) catch problem {
@@ -40,4 +40,11 @@ test "only the first line of a span is shown" {
 test "a long line is cut on both sides" {
   expect explained("é".repeat(100) + `{{?}}` + "é".repeat(100))[1]
     == "  1:103 | …" + "é".repeat(39) + `{{?}}` + "é".repeat(38) + "…"
+}
+
+test "a short template has a short explanation, even if its fragments multiply" {
+  source = `{{#fragment f}}` + `{{a}}`.repeat(100) + `{{/fragment}}` + `{{> f}}`.repeat(100)
+  [problem] = analyze(source).disagreements(Record.parse(`{}`)) else panic("a is missing")
+  expect problem.labels.size == 10_000
+  expect problem.explain(source).size < 10_000
 }
