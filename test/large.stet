@@ -1,26 +1,35 @@
-// Runs templates of about a megabyte, each built to strain one part of the package. Work that grew
-// with the square of their size would take minutes.
+// Runs templates that are about a megabyte, or that their fragments make so. Each is built to
+// strain one part of the package. Work that grew with the square of their size would take minutes.
 
-import templateshape { Record, analyze }
+import templateshape { Problem, Record, analyze }
 
 const time_limit = 20s
 
+// An explanation is for a person to read, however many places its problem has.
+const max_explanation_bytes = 20_000
+
 data Unexpected { name: Text, outcome: Text, took: Duration }
+data LongExplanation { bytes: Size }
 
 fn tag(inside: Str) -> Text { "\{\{{inside}}}" }
 
 fn names(count: Int) -> List<Text> { List.filled_by(count, i => "n{i}") }
 
+fn check_explanation(problem: Problem, source: Str) {
+  bytes = problem.explain(source).size
+  if bytes > max_explanation_bytes { fail LongExplanation { bytes } }
+}
+
 // Analyzes, compares and explains, and returns the kind of the mistake or the count of
 // disagreements.
 fn outcome_of(source: Str) -> Text {
   template = analyze(source) catch mistake {
-    _ = mistake.explain(source)
+    check_explanation(mistake, source)
     return mistake.kind.name
   }
 
   problems = template.disagreements(Record { fields: Map() })
-  for problem in problems { _ = problem.explain(source) }
+  for problem in problems { check_explanation(problem, source) }
   "{problems.size}"
 }
 
@@ -84,6 +93,12 @@ fn main() {
   )
   run("fragments that double", doubling_fragments(60), "too_large")
   run("fragments that double, just within the limit", doubling_fragments(13), "1")
+  run(
+    "many uses in a fragment that's included many times",
+    tag("#fragment f") + tag("a").repeat(450) + tag("/fragment") + tag("> f").repeat(435),
+    "1",
+  )
+
   run("the deepest nesting, many times over", deepest_nesting().repeat(500), "2")
   run("a ring of fragments", fragment_ring(25_000), "bad_fragment")
   run("unclosed blocks", tag("#if a").repeat(100_000), "too_deep")
