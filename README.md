@@ -34,7 +34,7 @@ demo/main.stet is a longer example. Build it with `stet build demo/main.stet -o 
 | `template.disagreements(provided)` | A Problem for each path at which the template asks for more than you provide. |
 | `parse(source)` | Just the tree. |
 | `Record.parse(notation)` | A shape. You can also build one from the cases of `Shape`. |
-| `problem.explain(source)` | The message, with each place underlined. Pass the source that you analyzed. |
+| `problem.explain(source)` | The message, with its first ten places underlined and any others counted. Pass the source that you analyzed, and `max_labels` for another number. |
 
 For an editor, a Problem has a `kind`, a `message`, the data's `path`, and `labels` with byte offsets, lines and columns.
 

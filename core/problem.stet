@@ -36,13 +36,21 @@ pub Problem is Shown {
 
 // Returns the message, and then each label under its line. `source` has to be the text of the
 // template that has this problem.
-pub fn Problem.explain(self, source: Str) -> Text {
+//
+// Fragments can give a short template's problem 100,000 labels, so those after the first
+// `max_labels` are only counted.
+pub fn Problem.explain(self, source: Str, max_labels: Size = 10) -> Text {
   require @labels.all(label => label.is_within(source))
 
   var lines: List<Text> = [@message]
-  for label in @labels {
+  for label in @labels.first_items(max_labels) {
     lines.push(underlined(source, label.span, label.note))
     if label.included_at is some(tag) { lines.push(underlined(source, tag, "included here")) }
+  }
+
+  left_out = @labels.size - max_labels
+  if left_out > 0 {
+    lines.push("  and {left_out.with_noun("more place", "more places")}")
   }
 
   lines.join("\n")

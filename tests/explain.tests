@@ -48,3 +48,12 @@ test "a short template has a short explanation, even if its fragments multiply" 
   expect problem.labels.size == 10_000
   expect problem.explain(source).size < 10_000
 }
+
+test "the first places are shown, and the others are counted" {
+  source = (`{{a}}` + "\n").repeat(11)
+  [problem] = analyze(source).disagreements(Record.parse(`{}`)) else panic("a is missing")
+  whole = problem.explain(source, max_labels: 11)
+  expect whole.lines().size == 23 and whole.ends_with("^ printed as text")
+  expect problem.explain(source) == whole.lines()[..21].join("\n") + "\n  and 1 more place"
+  expect problem.explain(source, max_labels: 0) == "a isn't provided\n  and 11 more places"
+}
