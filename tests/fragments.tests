@@ -112,6 +112,17 @@ test "includes count as nesting" {
   expect needed(chain(64, 1)) == `blocks and includes can't be nested more than 64 deep: [{{> f0}}]`
 }
 
+test "what's too deep inside a fragment shows the include that makes it so" {
+  deep = `{{> f(a` + ".a".repeat(63) + ")}}"
+  (body, place) = each((`{{x.b}}`, "x.b"), (`{{#each x as y}}{{/each}}`, "x"))
+  expect needed(`{{#fragment f(x)}}` + body + `{{/fragment}}{{> f(b)}}` + deep)
+    == "data can't be nested more than 64 deep: [{place}] via {deep}"
+
+  nested = `{{#if a}}`.repeat(63) + `{{> f()}}` + `{{/if}}`.repeat(63)
+  expect needed(`{{#fragment f}}{{#if b}}{{/if}}{{/fragment}}{{> f}}` + nested)
+    == `blocks and includes can't be nested more than 64 deep: [{{#if b}}] via {{> f()}}`
+}
+
 test "three fragments are refused exactly when they form a cycle, and its includes are shown" {
   links = each(0..512)
   var source = "", includes = List<(Int, Int)>()
