@@ -37,8 +37,11 @@ spec fn Walker.can_walk_all(self, nodes: [Node]) -> Bool {
   are_matched(@fragments.tree, nodes) and lie_in(nodes, @needs.source)
 }
 
+// A problem that's found inside a fragment shows the include that leads there.
 spec fn Walker.may_report(self, problem: Problem, demands: [Demand]) -> Bool {
-  rules.is_true_of(problem, demands) and problem.lies_in(@needs.source)
+  rules.is_true_of(problem, demands)
+    and problem.lies_in(@needs.source)
+    and problem.shows_include(@included_at)
 }
 
 spec fn place_of(needs: Needs, value: Value) -> Place {

@@ -133,6 +133,8 @@ internal fn Needs.add_use(edit self, id: SlotId, use: Use) fails Problem {
     rules.is_true_of(problem, demands) and problem.lies_in(@source)
   }
 
+  claim if fails Problem(problem) { problem.shows_include(use.included_at) }
+
   @slots[id].usage.add(use) catch conflict { fail conflict_problem(@path_of(id), conflict) }
   @demands = proof_only(@demands + [demand_of(@slots[id].route, use)])
 }

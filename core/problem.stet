@@ -70,3 +70,9 @@ pub spec fn Problem.lies_in(self, source: [u8]) -> Bool {
     label.span.lies_in(source) and if label.included_at is some(tag) { tag.lies_in(source) }
   }
 }
+
+// If there's an include, its last label points at that tag, or at a place that the tag leads to.
+internal spec fn Problem.shows_include(self, include: Span?) -> Bool {
+  last = @labels[@labels.size - 1]
+  include is none or last.included_at == include or last.span == include
+}
