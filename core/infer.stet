@@ -91,7 +91,9 @@ fn Walker.walk_inside(edit self, tag: Span, nodes: [Node], scope: ProofOnly<Scop
   claim if fails Problem(problem) { (old self).may_report(problem, demands) }
   claim if scope.depth >= max_nesting { fails }
 
-  if @depth >= max_nesting { fail problem.too_deep(tag, "blocks and includes") }
+  if @depth >= max_nesting {
+    fail problem.too_deep(tag, "blocks and includes", @included_at)
+  }
 
   @depth += 1
   @walk(nodes, proof_only(scope.deeper()))
@@ -170,7 +172,8 @@ fn Walker.walk_loop(edit self, each: Loop, scope: ProofOnly<Scope>) fails Proble
   claim if fails Problem(problem) { (old self).may_report(problem, demands) }
 
   list = @use_path(each.list, :looped, scope)
-  item = Value { slot: @needs.child(list.slot, :item, each.list.span), origin: @depth + 1 }
+  slot = @needs.child(list.slot, :item, each.list.span, @included_at)
+  item = Value { slot, origin: @depth + 1 }
 
   shadowed = @variables.swap_remove(each.variable)
   @variables[each.variable] = item
@@ -356,7 +359,7 @@ fn Walker.use_path(edit self, path: DataPath, role: Role, scope: ProofOnly<Scope
   first = path.names[0]
   var span = Span { ..path.span, end: path.span.start + first.size }
   var value = @variables.get(first)
-    else Value { slot: @needs.child(@needs.root(), :field(first), span), origin: 0 }
+    else Value { slot: @needs.child(@needs.root(), :field(first), span, @included_at), origin: 0 }
   for i, name in path.names[1..] {
     invariant @has_stayed_in(scope, old self)
     invariant @needs.are_fields_used(value.slot) and @needs.have_lists_items(none)
@@ -366,7 +369,7 @@ fn Walker.use_path(edit self, path: DataPath, role: Role, scope: ProofOnly<Scope
 
     @add_use(value, :opened, span, scope)
     span.end += ".".size + name.size
-    value.slot = @needs.child(value.slot, :field(name), span)
+    value.slot = @needs.child(value.slot, :field(name), span, @included_at)
   }
 
   @add_use(value, role, span, scope)

@@ -79,11 +79,19 @@ internal fn Needs.new(source: ProofOnly<List<u8>>) -> Needs {
 // The record that the caller passes to the template. It has no uses of its own.
 internal fn Needs.root(self) -> SlotId { SlotId.at(@slots, 0) }
 
-// Finds a slot's child, or adds it. `span` is the place in the template that leads to it.
-internal fn Needs.child(edit self, parent: SlotId, step: Step, span: Span) -> SlotId fails Problem {
+// Finds a slot's child, or adds it. `span` is the place in the template that leads to it, and
+// `included_at` is as in a Label.
+internal fn Needs.child(
+  edit self,
+  parent: SlotId,
+  step: Step,
+  span: Span,
+  included_at: Span?,
+) -> SlotId fails Problem {
   proved require @has(parent)
     and can_take(parent, @slots[parent].usage, step)
     and span.lies_in(@source)
+    and if included_at is some(tag) { tag.lies_in(@source) }
 
   claim if succeeds {
     @has(result) and @route_of(result) == :below(@route_of(parent), step)
@@ -98,12 +106,14 @@ internal fn Needs.child(edit self, parent: SlotId, step: Step, span: Span) -> Sl
     @have_lists_items(none)
   }
 
-  claim if fails Problem(problem) { problem.kind == :too_deep and problem.lies_in(@source) }
+  claim if fails Problem(problem) {
+    problem.kind == :too_deep and problem.lies_in(@source) and problem.shows_include(included_at)
+  }
 
   if @slots[parent].children.get(step) is some(child) { return child }
 
   depth = @slots[parent].depth + 1
-  if depth > max_nesting { fail problem.too_deep(span, "data") }
+  if depth > max_nesting { fail problem.too_deep(span, "data", included_at) }
 
   spec route = Route.below(@slots[parent].route, step)
   @slots.push(Slot { origin: (parent, step), depth, route: proof_only(route) })

@@ -60,8 +60,11 @@ internal fn at(span: Span, kind: ProblemKind, take message: Text) -> Problem {
   Problem { kind, message, labels: [Label { span }] }
 }
 
-internal fn too_deep(span: Span, what: Str) -> Problem {
-  at(span, :too_deep, "{what} can't be nested more than {max_nesting} deep")
+internal fn too_deep(span: Span, what: Str, included_at: Span? = none) -> Problem {
+  // An outermost include that's too deep itself isn't shown twice.
+  label = Label { span, included_at: if included_at == span { none } else { included_at } }
+  message = "{what} can't be nested more than {max_nesting} deep"
+  Problem { kind: :too_deep, message, labels: [label] }
 }
 
 // Each of its labels has a true place in this source, so it can be explained.

@@ -109,7 +109,12 @@ test "the caller can set that limit" {
 
 test "includes count as nesting" {
   expect needed(chain(63, 1)) == `{a: text}`
-  expect needed(chain(64, 1)) == `blocks and includes can't be nested more than 64 deep: [{{> f0}}]`
+  expect needed(chain(64, 1))
+    == `blocks and includes can't be nested more than 64 deep: [{{> f0}}] via {{> f64}}`
+
+  nested = `{{#if a}}`.repeat(64) + `{{> f}}` + `{{/if}}`.repeat(64)
+  expect needed(`{{#fragment f}}{{/fragment}}` + nested)
+    == `blocks and includes can't be nested more than 64 deep: [{{> f}}]`
 }
 
 test "what's too deep inside a fragment shows the include that makes it so" {
