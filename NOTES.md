@@ -1,33 +1,25 @@
 # Notes
 
 ## Open questions
-- **Is `{{#if user.nickname}}` also a test for `user`?** SPEC.md asks for "a test for it", so we say
-  no, and `user` is required. `{{#if user and user.nickname}}` makes both optional.
-- **Is it a disagreement to test for a field that the caller never provides?** Such a template
-  renders, but the name is probably misspelled. It's reported under a kind of its own,
-  `never_provided`, which a caller may let through.
-- **Is passing a value to a fragment a use that needs a guard?** We say no: what the fragment does
-  with it decides. So a value that's passed and then ignored is optional, though nothing tests it, and
-  a renderer has to let an absent one be passed. The alternative is to require every argument, and
-  then a fragment couldn't test its own parameter.
-- **Should a fragment that's never included be checked for conflicts?** We say no, since it adds
-  nothing to the shape. So one that both prints and loops over a path is saved, and is only refused
-  once it's included.
-- **Where do fragments come from?** SPEC.md doesn't say. They're defined in the template's own text.
-- **May a template be refused for its size?** SPEC.md gives no limits, but customers write the input.
-  There are two, on nesting and on fragments that multiply, which bound the stack and the memory
-  that a short template can take.
-- **Should `max_included_bytes` be lower by default?** At 1,000,000, a hostile template of 6 KB takes
-  230 MB. A tenth of it would refuse a fragment of 20 KB that's included six times.
+- **What does a built list of values mean, if the notation would refuse it?** We take it at its word.
+  An empty value in it equals nothing. So a list with no other value is `never_equal` to anything,
+  even to text with no list.
+- **Should the notation have escapes?** We say no, as in a template's quoted text. So a value with a
+  `"` in it can only be listed by building the shape. It's compared properly, but a shape that has
+  one, or an empty list or value, doesn't print as notation that reads back.
 
 ## Rules that must always hold
 1. My literal text comes through byte for byte. Only whitespace beside a trim mark is removed.
-2. A field is called optional only if each of my uses of it is guarded by a test of that same value.
-3. If I use one path both as a list and as text, I get an error that shows me both uses.
+2. A field is called optional only if each of my uses of it is a test, or is guarded by a test of that
+   same value. A comparison is a test, but finding that two sides differ never guards either. Passing
+   a value to a fragment needs no guard, since what the fragment does with it decides.
+3. If I loop over a path, and also print it or compare it, I get an error that shows me both uses.
 4. A loop variable stands for an item of its list inside its loop, and nowhere else.
 5. If I'm told of no disagreement, my template finds all that it needs in the data that's provided.
 6. Every problem points at the place in my template that causes it.
 7. Nothing that a customer types crashes or hangs the program that checks it.
+8. I'm told `never_equal` exactly when both sides of my comparison are provided as text, or quoted,
+   and no values that are allowed could make them equal.
 
 ## Other rules
 - A template with several mistakes of its own is told of one at a time. Disagreements come all at
@@ -35,6 +27,19 @@
 - Disagreements, and the uses that each shows, come in the order that the template reaches them. An
   include's arguments come first, and then its fragment, wherever that's defined. A use in a
   fragment is shown once for each outermost include that leads to it.
+- A comparison is reached just after both its sides. It has one `never_equal` for each left path and
+  right side, whatever the sign, so `a == b` and `b == a` have one each. That may come beside
+  `may_be_absent`, and each include is judged by its own arguments.
+- A `never_equal` message names both sides, with the first ten values of each list and a count of the
+  rest. Characters that are unsafe to print are replaced there, as in an excerpt.
+- A `never_provided` message only speaks of a test if the path has a plain one. Otherwise it says that
+  the value equals nothing if it's compared, or else that it's passed to a fragment.
+- A conflict shows the first use that gave the path a kind, and the first that clashes with it. So if
+  a path is printed, compared and then looped over, it shows the printing and the loop.
+- A fragment that's never included isn't checked for conflicts or disagreements.
+- `{{#if user.nick}}` and `{{#if user.nick == "Al"}}` aren't tests for `user`, which stays required.
+- A single `=`, single quotes, a bare number, or quoted text on the left of a comparison is a `syntax`
+  mistake whose message says how to write it.
 - A name has ASCII letters, digits, `_` and `-`, and begins with a letter or `_`. The words `and`, `as`,
   `else`, `not` and `or` can only be names after a dot.
 - A loop variable or a parameter hides a field or an outer variable of the same name. A loop's `else`
