@@ -120,7 +120,11 @@ fn Mismatch.finding(self, take path: Text, usage: Usage, offer: Offer?) -> Findi
 
   message = match self {
     :missing => "{path} isn't provided"
-    :never_provided => "{path} is never provided, so a test for it always fails"
+    :never_provided => if usage.uses.all(use => use.role is :passed) {
+      "{path} is passed to a fragment, but is never provided"
+    } else {
+      "{path} is never provided, so a test for it always fails"
+    }
     :wrong_kind =>
       "{path} is needed as {noun(usage.kind())}, but is provided as {noun(offer?.kind)}"
     :may_be_absent => "{path} may be absent, but is used without a test for it"

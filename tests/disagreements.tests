@@ -36,6 +36,14 @@ test "a guarded field that's never provided has a kind of its own" {
   expect "{problems[0]}" == "1:7: vpi is never provided, so a test for it always fails"
 }
 
+test "a value that's never provided is only said to be tested if it is" {
+  expect found(`{{#fragment f(x)}}{{/fragment}}{{> f(vpi)}}`)
+    == ["vpi is passed to a fragment, but is never provided: [vpi] passed to a fragment"]
+  expect found(`{{#fragment f(x)}}{{#if x}}{{/if}}{{/fragment}}{{> f(vpi)}}`) == [
+    `vpi is never provided, so a test for it always fails: [vpi] passed to a fragment, [x] tested via {{> f(vpi)}}`,
+  ]
+}
+
 test "a value of the wrong kind is reported even if it's guarded" {
   expect found(`{{#if orders}}{{orders}}{{/if}}`)
     == ["orders is needed as text, but is provided as a list: [orders] printed as text"]
