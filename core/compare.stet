@@ -89,7 +89,7 @@ fn offer_of(shape: Shape) -> Offer {
 
   match shape {
     :flag => Offer { kind: none, is_optional: false }
-    :text => Offer { kind: :text, is_optional: false }
+    :text | :one_of(_) => Offer { kind: :text, is_optional: false }
     :list(_) => Offer { kind: :list, is_optional: false }
     :record(_) => Offer { kind: :record, is_optional: false }
     :optional(inner) => Offer { ..offer_of(inner), is_optional: true }

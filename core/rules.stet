@@ -355,7 +355,7 @@ internal spec fn present(shape: Shape) -> Shape {
 
 internal spec fn kind_of(shape: Shape) -> Kind? {
   match present(shape) {
-    :text => :text
+    :text | :one_of(_) => :text
     :list(_) => :list
     :record(_) => :record
     :flag | :optional(_) => none

@@ -7,7 +7,8 @@ import ./tree { max_nesting }
 
 // Text is anything printable, such as a number or a date. A flag can only be tested. Every value
 // can be, so where a template needs a flag, a value of any shape will do.
-pub type Shape = flag | text | list(Shape) | record(Record) | optional(Shape)
+// `one_of` is text, with all the values that it can have.
+pub type Shape = flag | text | one_of(Set<Text>) | list(Shape) | record(Record) | optional(Shape)
 
 // Two records are equal whatever the order of their fields.
 pub data Record { fields: Map<Text, Shape> }
@@ -64,7 +65,7 @@ fn read_shape(edit input: Scanner, depth: Int) -> Shape fails ParseError {
     input.expect_token("]")
     :list(item)
   } else if input.eat_token("text") {
-    :text
+    if input.eat_token("(") { :one_of(read_values(edit input)) } else { :text }
   } else if input.eat_token("flag") {
     :flag
   } else {
@@ -72,6 +73,25 @@ fn read_shape(edit input: Scanner, depth: Int) -> Shape fails ParseError {
   }
 
   if input.eat_token("?") { :optional(shape) } else { shape }
+}
+
+fn read_values(edit input: Scanner) -> Set<Text> fails ParseError {
+  claim input.remaining() <= old input.remaining()
+
+  var values = Set<Text>()
+  while values.is_empty() or not input.eat_token(")") {
+    _ = input.skip_to_token()
+    start = input.offset()
+    if not input.eat(`"`) { fail input.error("expected a value in double quotes") }
+
+    value: Text = input.eat_until('"')
+    if not input.eat(`"`) { fail input.error("expected a closing quote") }
+    if value.is_empty() { fail input.error_at(start, "a value can't be empty") }
+    if not values.add(value) { fail input.error_at(start, "this value is already listed") }
+    if input.skip_to_token() != ')' { input.expect_token(",") }
+  }
+
+  values
 }
 
 pub Record is Shown {
@@ -92,6 +112,7 @@ fn notation_of(shape: Shape) -> Text {
   match shape {
     :flag => "flag"
     :text => "text"
+    :one_of(values) => "text({values.map(value => "\"{value}\"").join(", ")})"
     :list(item) => "[{notation_of(item)}]"
     :record(record) => record_notation(record)
     :optional(inner) => if inner is :optional(_) {

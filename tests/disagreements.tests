@@ -97,3 +97,13 @@ test "a use is shown once for each outermost include, however often that reaches
   expect found(fragments + `{{> f}}{{> g}}`)
     == [`a isn't provided: [a] printed as text via {{> f}}, [a] printed as text via {{> g}}`]
 }
+
+test "listed text is text like any other" {
+  source = `{{a}}{{#if b}}{{b}}{{/if}}{{b}}{{#each c as x}}{{/each}}`
+  problems =
+    analyze(source).disagreements(Record.parse(`{a: text("1"), b: text("1")?, c: text("1")}`))
+  expect problems.map(problem => problem.message) == [
+    "b may be absent, but is used without a test for it",
+    "c is needed as a list, but is provided as text",
+  ]
+}

@@ -196,7 +196,7 @@ fn add_offers(edit offers: Map<Text, Offer>, path: Str, shape: Shape, is_optiona
   match shape {
     :optional(inner) => add_offers(edit offers, path, inner, true)
     :flag => offers[path] = Offer { kind: "flag", is_optional }
-    :text => offers[path] = Offer { kind: "text", is_optional }
+    :text | :one_of(_) => offers[path] = Offer { kind: "text", is_optional }
     :list(item) => {
       offers[path] = Offer { kind: "list", is_optional }
       add_offers(edit offers, "{path}[]", item, false)

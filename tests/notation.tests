@@ -26,3 +26,22 @@ test "a mistake in the notation is located" {
   expect refusal(`{a: ` + "[".repeat(64)) == "69: data can't be nested more than 64 deep"
   expect refusal(each(`text`, `{a: texts}`, `{a: text b: text}`, `{a: [text}`, `{}?`)) != "accepted"
 }
+
+test "text may list its values, and they print as they were written" {
+  notation = each(`{s: text("a", "b c")?, t: [text("é")]}`, `{s: text("z", " ", "\", "),", "Z")}`)
+  expect "{Record.parse(notation)}" == notation
+
+  built = Record { fields: Map.of_pairs([("s", Shape.one_of(Set.of(["b", "a"])))]) }
+  expect "{built}" == `{s: text("b", "a")}`
+  expect Record.parse(`{s: text ( "a","b", ) }`) == built
+}
+
+test "a list of values can't be empty, or have an empty value or a repeat" {
+  expect refusal(`{s: text()}`) == "10: expected a value in double quotes"
+  expect refusal(`{s: text("")}`) == "10: a value can't be empty"
+  expect refusal(`{s: text("a", "a")}`) == "15: this value is already listed"
+  expect refusal(`{s: text(a)}`) == "10: expected a value in double quotes"
+  expect refusal(`{s: text("a)}`) == "14: expected a closing quote"
+  expect refusal(each(`{s: text("a" "b")}`, `{s: text("a"}`, `{s: text?("a")}`, `{s: flag("a")}`))
+    != "accepted"
+}

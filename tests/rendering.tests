@@ -96,6 +96,7 @@ fn draw(shape: Shape, edit rng: Rng) -> Data {
   match shape {
     :flag => :flag(rng.below(3) > 0)
     :text => :text("x".repeat(rng.below(5)))
+    :one_of(values) => :text(values.key_at(rng.below(values.size)))
     :list(item) => :list(List.filled_by(rng.below(4), _ => draw(item, edit rng)))
     :record(record) =>
       :record(Map.of_pairs(record.fields.map((name, field) => (name, draw(field, edit rng)))))

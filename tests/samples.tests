@@ -95,7 +95,14 @@ fn Writer.otherwise(edit self, depth: Int) -> Text {
 
 fn tag(inside: Str) -> Text { "\{\{{inside}}}" }
 
-// Now and then makes a part of a shape optional, required or another kind, or leaves a field out.
+const values = ["a", "b", "c"]
+
+fn listed_text(edit rng: Rng) -> Shape {
+  :one_of(Set.of(List.filled_by(1 + rng.below(2), _ => copy values[rng.below(values.size)])))
+}
+
+// Now and then makes a part of a shape optional, required or another kind, lists the values of some
+// text, or leaves a field out.
 fn vary(shape: Shape, edit rng: Rng) -> Shape {
   match (rng.below(40), shape) {
     (0, _) => :optional(shape)
@@ -104,7 +111,8 @@ fn vary(shape: Shape, edit rng: Rng) -> Shape {
     (_, :optional(inner)) => :optional(vary(inner, edit rng))
     (_, :list(item)) => :list(vary(item, edit rng))
     (_, :record(record)) => :record(vary_fields(record, edit rng))
-    (_, :flag | :text) => shape
+    (10..=24, :text) => listed_text(edit rng)
+    (_, :flag | :text | :one_of(_)) => shape
   }
 }
 
