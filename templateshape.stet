@@ -26,6 +26,10 @@ pub type Loop = tree.Loop
 pub type Choice = tree.Choice
 pub type Branch = tree.Branch
 pub type Condition = tree.Condition
+pub type Comparison = tree.Comparison
+pub type Sign = tree.Sign
+pub type RightSide = tree.RightSide
+pub type Quoted = tree.Quoted
 pub type Fragment = tree.Fragment
 pub type Include = tree.Include
 pub type DataPath = tree.DataPath

@@ -120,10 +120,12 @@ fn Mismatch.finding(self, take path: Text, usage: Usage, offer: Offer?) -> Findi
 
   message = match self {
     :missing => "{path} isn't provided"
-    :never_provided => if usage.uses.all(use => use.role is :passed) {
-      "{path} is passed to a fragment, but is never provided"
-    } else {
+    :never_provided => if usage.uses.any(use => use.role is :tested) {
       "{path} is never provided, so a test for it always fails"
+    } else if usage.uses.any(use => use.role is :compared) {
+      "{path} is never provided, so it never equals anything"
+    } else {
+      "{path} is passed to a fragment, but is never provided"
     }
     :wrong_kind =>
       "{path} is needed as {noun(usage.kind())}, but is provided as {noun(offer?.kind)}"
@@ -155,11 +157,13 @@ fn Mismatch.is_caused_by(self, use: Use) -> Bool {
 
 fn noun(kind: Kind?) -> Str { kind?.noun else "a flag" }
 
-spec fn survives_absence(use: Use) -> Bool { use.is_guarded or use.role is :tested | :passed }
+spec fn survives_absence(use: Use) -> Bool {
+  use.is_guarded or use.role is :tested | :compared | :passed
+}
 
 spec fn is_safe(use: Use, offer: Offer) -> Bool {
   (survives_absence(use) or not offer.is_optional) and match use.role {
-    :printed => offer.kind == :text
+    :printed | :compared => offer.kind == :text
     :looped => offer.kind == :list
     :opened => offer.kind == :record
     :tested | :passed => true

@@ -1,6 +1,7 @@
 // Works out which values a condition guards.
 
 import ./needs { SlotId }
+import ./tree { Sign }
 
 // One value at the time of rendering. Two nested loops over a list share its item's slot, but a
 // test of one's item says nothing about the other's. So `origin` is the depth of the loop whose
@@ -10,16 +11,19 @@ internal data Value { slot: SlotId, origin: Int }
 // A condition with its paths looked up, since two paths may stand for one value.
 internal type Formula =
   | test_of(Value)
+  | compared(left: Value, sign: Sign, right: Side)
   | negated(Formula)
   | all_of(List<Formula>)
   | any_of(List<Formula>)
 
+internal type Side = value(Value) | quoted(Text)
+
 // Returns values whose tests must have passed for the formula to come out as `outcome`.
 internal fn passed_tests(formula: Formula, outcome: Bool) -> Set<Value> {
   // Whatever the data, a value is never taken as guarded when its test would fail.
-  claim every passing: Set<Value> {
-    if holds(formula, passing) == outcome {
-      every value in result { passing.has(value) }
+  claim every data: Data {
+    if holds(formula, data) == outcome {
+      every value in result { data.passing.has(value) }
     }
   }
 
@@ -30,6 +34,11 @@ internal fn passed_tests(formula: Formula, outcome: Bool) -> Set<Value> {
 
   match formula {
     :test_of(value) => if outcome { Set.of([value]) } else { Set() }
+    :compared(left, sign, right) => if outcome == (sign is :equal) {
+      if right is :value(value) { Set.of([left, value]) } else { Set.of([left]) }
+    } else {
+      Set()
+    }
     :negated(inner) => passed_tests(inner, not outcome)
     :all_of(operands) => if outcome {
       given_all(operands, true)
@@ -46,9 +55,9 @@ internal fn passed_tests(formula: Formula, outcome: Bool) -> Set<Value> {
 
 // Every operand came out as `outcome`, so each adds what it shows.
 fn given_all(operands: [Formula], outcome: Bool) -> Set<Value> {
-  claim every passing: Set<Value> {
-    if operands.all(operand => holds(operand, passing) == outcome) {
-      every value in result { passing.has(value) }
+  claim every data: Data {
+    if operands.all(operand => holds(operand, data) == outcome) {
+      every value in result { data.passing.has(value) }
     }
   }
 
@@ -67,9 +76,9 @@ fn given_all(operands: [Formula], outcome: Bool) -> Set<Value> {
 
 // Some operand came out as `outcome`, but it could be any, so only what they all show is known.
 fn given_one(operands: [Formula], outcome: Bool) -> Set<Value> {
-  claim every passing: Set<Value> {
-    if operands.any(operand => holds(operand, passing) == outcome) {
-      every value in result { passing.has(value) }
+  claim every data: Data {
+    if operands.any(operand => holds(operand, data) == outcome) {
+      every value in result { data.passing.has(value) }
     }
   }
 
@@ -84,13 +93,22 @@ fn given_one(operands: [Formula], outcome: Bool) -> Set<Value> {
   passed
 }
 
-// What a formula means, for data in which just the values in `passing` pass their tests.
-spec fn holds(formula: Formula, passing: Set<Value>) -> Bool {
+// The data at the time of rendering: the values that pass their tests, and what each would print.
+spec data Data { passing: Set<Value>, printed: Map<Value, Text> }
+
+// What a formula means. A value that fails its test is absent or empty, and so equals nothing.
+spec fn holds(formula: Formula, data: Data) -> Bool {
   match formula {
-    :test_of(value) => passing.has(value)
-    :negated(inner) => not holds(inner, passing)
-    :all_of(operands) => operands.all(operand => holds(operand, passing))
-    :any_of(operands) => operands.any(operand => holds(operand, passing))
+    :test_of(value) => data.passing.has(value)
+    :compared(left, sign, right) => (sign is :equal)
+      == (data.passing.has(left) and match right {
+        :value(value) =>
+          data.passing.has(value) and data.printed.get(left) == data.printed.get(value)
+        :quoted(text) => data.printed.get(left) == text
+      })
+    :negated(inner) => not holds(inner, data)
+    :all_of(operands) => operands.all(operand => holds(operand, data))
+    :any_of(operands) => operands.any(operand => holds(operand, data))
   }
 }
 
@@ -98,6 +116,8 @@ spec fn holds(formula: Formula, passing: Set<Value>) -> Bool {
 internal spec fn shows(formula: Formula, outcome: Bool, value: Value) -> Bool {
   match (formula, outcome) {
     (:test_of(tested), _) => outcome and tested == value
+    (:compared(left, sign, right), _) =>
+      outcome == (sign is :equal) and (left == value or right == :value(value))
     (:negated(inner), _) => shows(inner, not outcome, value)
     (:all_of(operands), true) | (:any_of(operands), false) => any_shows(operands, outcome, value)
     (:all_of(operands), false) | (:any_of(operands), true) => each_shows(operands, outcome, value)

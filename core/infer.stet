@@ -6,13 +6,14 @@
 part infer_proofs
 
 import ./fragments { Fragments, are_matched }
-import ./guards { Formula, Value }
+import ./guards { Formula, Side, Value }
 import ./needs { Needs }
 import ./problem { Problem }
 import ./rules { Demand, Place, Scope, Variables }
 import ./span { Span }
 import ./tree {
-  Branch, Choice, Condition, DataPath, Fragment, Include, Loop, Node, lie_in, max_nesting,
+  Branch, Choice, Comparison, Condition, DataPath, Fragment, Include, Loop, Node, lie_in,
+  max_nesting,
 }
 import ./usage { Role, Use }
 
@@ -244,10 +245,33 @@ fn Walker.walk_condition(edit self, condition: Condition, scope: ProofOnly<Scope
 
   match condition {
     :test_of(path) => :test_of(@use_path(path, :tested, scope))
+    :compared(comparison) => @walk_comparison(comparison, scope)
     :negated(inner) => :negated(@walk_condition(inner, scope))
     :all_of(operands) => :all_of(@walk_operands(operands, true, scope))
     :any_of(operands) => :any_of(@walk_operands(operands, false, scope))
   }
+}
+
+fn Walker.walk_comparison(edit self, comparison: Comparison, scope: ProofOnly<Scope>) -> Formula
+    fails Problem {
+  spec demands = old @needs.demands + rules.in_comparison(comparison, scope)
+
+  proved require @is_in(scope) and comparison.lies_in(@needs.source)
+
+  claim if succeeds { @is_back_in(scope, old self) and @needs.demands == demands }
+  claim if succeeds {
+    is_formula_of(@needs, result, :compared(comparison), scope.variables)
+  }
+
+  claim if fails Problem(problem) { (old self).may_report(problem, demands) }
+
+  left = @use_path(comparison.left, :compared, scope)
+  right: Side = match comparison.right {
+    :path(path) => :value(@use_path(path, :compared, scope))
+    :quoted(quoted) => :quoted(quoted.text)
+  }
+
+  :compared(left, comparison.sign, right)
 }
 
 // An operand is only evaluated if all those before it came out as `continues_on`.

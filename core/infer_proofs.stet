@@ -81,6 +81,13 @@ spec fn is_formula_of(
 ) -> Bool {
   match (formula, condition) {
     (:test_of(value), :test_of(path)) => stands_for(needs, value, rules.place_of(path, variables))
+    (:compared(left, sign, right), :compared(comparison)) => sign == comparison.sign
+      and stands_for(needs, left, rules.place_of(comparison.left, variables))
+      and match (right, comparison.right) {
+        (:value(value), :path(path)) => stands_for(needs, value, rules.place_of(path, variables))
+        (:quoted(text), :quoted(quoted)) => text == quoted.text
+        else => false
+      }
     (:negated(inner), :negated(operand)) => is_formula_of(needs, inner, operand, variables)
     (:all_of(formulas), :all_of(operands)) | (:any_of(formulas), :any_of(operands)) =>
       are_formulas_of(needs, formulas, operands, variables)

@@ -6,7 +6,7 @@ import ./problem { Label, Problem }
 import ./shape { Record, Shape }
 import ./span { Span }
 import ./tree {
-  Branch, Condition, DataPath, Fragment, Include, Loop, Node, max_nesting, size_through,
+  Branch, Comparison, Condition, DataPath, Fragment, Include, Loop, Node, max_nesting, size_through,
 }
 import ./usage { Kind, Role, Use }
 
@@ -103,10 +103,16 @@ internal spec fn in_arguments(arguments: [DataPath], scope: Scope) -> [Demand] {
 internal spec fn in_condition(condition: Condition, scope: Scope) -> [Demand] {
   match condition {
     :test_of(path) => in_path(path, :tested, scope)
+    :compared(comparison) => in_comparison(comparison, scope)
     :negated(inner) => in_condition(inner, scope)
     :all_of(operands) => in_operands(operands, true, scope)
     :any_of(operands) => in_operands(operands, false, scope)
   }
+}
+
+internal spec fn in_comparison(comparison: Comparison, scope: Scope) -> [Demand] {
+  in_path(comparison.left, :compared, scope)
+    + if comparison.right is :path(path) { in_path(path, :compared, scope) } else { [] }
 }
 
 internal spec fn in_operands(operands: [Condition], continues_on: Bool, scope: Scope) -> [Demand] {
@@ -211,6 +217,9 @@ internal spec fn shows(
 ) -> Bool {
   match (condition, held) {
     (:test_of(path), _) => held and place_of(path, variables) == place
+    (:compared(comparison), _) => held == (comparison.sign is :equal)
+      and (place_of(comparison.left, variables) == place
+        or comparison.right is :path(path) and place_of(path, variables) == place)
     (:negated(inner), _) => shows(inner, variables, not held, place)
     (:all_of(operands), true) | (:any_of(operands), false) => any operand in operands {
       shows(operand, variables, held, place)
@@ -220,39 +229,52 @@ internal spec fn shows(
   }
 }
 
-// What a condition means, for data in which just the places in `passing` pass their tests.
-spec fn holds(condition: Condition, variables: Variables, passing: SpecSet<Place>) -> Bool {
+// The data at the time of rendering. `texts` has what each text that's present would print, and
+// `passing` has the other values that pass their tests.
+spec data Data { texts: SpecMap<Place, Text>, passing: SpecSet<Place> }
+
+spec fn Data.passes(self, place: Place) -> Bool {
+  if @texts.get(place) is some(text) { not text.is_empty() } else { @passing.has(place) }
+}
+
+// An absent or empty value equals nothing.
+spec fn are_equal(comparison: Comparison, variables: Variables, data: Data) -> Bool {
+  left = data.texts.get(place_of(comparison.left, variables)) else return false
+  not left.is_empty() and match comparison.right {
+    :path(path) => data.texts.get(place_of(path, variables)) == left
+    :quoted(quoted) => quoted.text == left
+  }
+}
+
+// What a condition means.
+spec fn holds(condition: Condition, variables: Variables, data: Data) -> Bool {
   match condition {
-    :test_of(path) => passing.has(place_of(path, variables))
-    :negated(inner) => not holds(inner, variables, passing)
-    :all_of(operands) => operands.all(operand => holds(operand, variables, passing))
-    :any_of(operands) => operands.any(operand => holds(operand, variables, passing))
+    :test_of(path) => data.passes(place_of(path, variables))
+    :compared(comparison) => are_equal(comparison, variables, data) == (comparison.sign is :equal)
+    :negated(inner) => not holds(inner, variables, data)
+    :all_of(operands) => operands.all(operand => holds(operand, variables, data))
+    :any_of(operands) => operands.any(operand => holds(operand, variables, data))
   }
 }
 
 // Whatever the data, a use is never called guarded where the test of its value could have failed.
-pub proof fn guards_have_passed(scope: Scope, place: Place, passing: SpecSet<Place>) {
+pub proof fn guards_have_passed(scope: Scope, place: Place, data: Data) {
   require every outcome in scope.outcomes {
-    holds(outcome.condition, outcome.variables, passing) == outcome.held
+    holds(outcome.condition, outcome.variables, data) == outcome.held
   }
 
-  claim if scope.guards(place) { passing.has(place) }
+  claim if scope.guards(place) { data.passes(place) }
 
   prove every outcome in scope.outcomes {
-    if shows(outcome.condition, outcome.variables, outcome.held, place) { passing.has(place) }
+    if shows(outcome.condition, outcome.variables, outcome.held, place) { data.passes(place) }
   } by {
-    shown_has_passed(outcome.condition, outcome.variables, place, passing)
+    shown_has_passed(outcome.condition, outcome.variables, place, data)
   }
 }
 
-proof fn shown_has_passed(
-  condition: Condition,
-  variables: Variables,
-  place: Place,
-  passing: SpecSet<Place>,
-) {
-  claim if shows(condition, variables, holds(condition, variables, passing), place) {
-    passing.has(place)
+proof fn shown_has_passed(condition: Condition, variables: Variables, place: Place, data: Data) {
+  claim if shows(condition, variables, holds(condition, variables, data), place) {
+    data.passes(place)
   }
 }
 
@@ -325,7 +347,8 @@ spec fn suits(shape: Shape, route: Route, demands: [Demand]) -> Bool {
   (route is :below(_, :item) or any demand in demands { demand.route == route })
     and (shape is :optional(_))
       == every demand in demands { demand.route != route or survives_absence(demand) }
-    and (kind_of(shape) == :text) == is_used_as(:printed, route, demands)
+    and (kind_of(shape) == :text)
+      == (is_used_as(:printed, route, demands) or is_used_as(:compared, route, demands))
     and (kind_of(shape) == :list) == is_used_as(:looped, route, demands)
     and (kind_of(shape) == :record) == is_used_as(:opened, route, demands)
 }
@@ -335,7 +358,7 @@ spec fn is_used_as(role: Role, route: Route, demands: [Demand]) -> Bool {
 }
 
 spec fn survives_absence(demand: Demand) -> Bool {
-  demand.is_guarded or demand.role is :tested | :passed
+  demand.is_guarded or demand.role is :tested | :compared | :passed
 }
 
 internal spec fn shape_at(record: Record, route: Route) -> Shape? {
@@ -372,7 +395,7 @@ pub spec fn are_served(provided: Record, demands: [Demand]) -> Bool {
 
 internal spec fn serves(shape: Shape, demand: Demand) -> Bool {
   (survives_absence(demand) or shape is not :optional(_)) and match demand.role {
-    :printed => kind_of(shape) == :text
+    :printed | :compared => kind_of(shape) == :text
     :looped => kind_of(shape) == :list
     :opened => kind_of(shape) == :record
     :tested | :passed => true

@@ -5,7 +5,10 @@ import ./lexer { Tag, whitespace }
 import ./names { eat_name, name_bytes }
 import ./problem { Problem }
 import ./span { Locator, Span }
-import ./tree { Comment, Condition, DataPath, Include, Literal, Node, Variable, max_nesting }
+import ./tree {
+  Comment, Comparison, Condition, DataPath, Include, Literal, Node, Quoted, RightSide, Sign,
+  Variable, max_nesting,
+}
 
 const keywords = ["and", "as", "else", "not", "or"]
 
@@ -151,7 +154,7 @@ fn TagReader.has_another_item(edit self, items_read: Size) -> Bool {
   true
 }
 
-// "not" binds tightest, then "and", and then "or".
+// A comparison binds tightest, then "not", then "and", and then "or".
 // allow(deep-input): each cycle passes operand, which stops at max_nesting.
 fn TagReader.condition(edit self, depth: Int) -> Condition fails Problem {
   decreases (max_nesting - depth, 2)
@@ -183,11 +186,35 @@ fn TagReader.operand(edit self, depth: Int) -> Condition fails Problem {
 
   if depth > max_nesting { fail problem.too_deep(@tag, "conditions") }
   if @eat_keyword("not") { return :negated(@operand(depth + 1)) }
-  if not @eat("(") { return :test_of(@path()) }
+  if not @eat("(") { return @test_or_comparison() }
 
   inner = @condition(depth + 1)
   if not @eat(")") { fail @expected("a closing parenthesis") }
   inner
+}
+
+fn TagReader.test_or_comparison(edit self) -> Condition fails Problem {
+  claim @input.remaining() <= old @input.remaining()
+  claim if succeeds { result.lies_in(@locator.source) }
+  claim if fails Problem(problem) { problem.lies_in(@locator.source) }
+
+  left = @path()
+  sign = @sign() else return :test_of(left)
+  sign_span = @span_from(@position() - "==".size)
+  :compared(Comparison { left, sign, sign_span, right: @right_side() })
+}
+
+fn TagReader.sign(edit self) -> Sign? {
+  if @eat("==") { return :equal }
+  if @eat("!=") { :unequal } else { none }
+}
+
+fn TagReader.right_side(edit self) -> RightSide fails Problem {
+  if not @eat(`"`) { return :path(@path()) }
+
+  opening_quote = @span_from(@position() - 1)
+  text = @quoted().text
+  :quoted(Quoted { text, span: Span { ..opening_quote, end: @position() } })
 }
 
 fn TagReader.comment(edit self) -> Comment {
@@ -222,7 +249,7 @@ fn has_tag_starting(text: Str, symbol: Str) -> Bool {
     .any(inside => inside.trim_prefix("~").trim_start_chars(whitespace).starts_with(symbol))
 }
 
-// Quotes are how a template prints two opening braces.
+// Reads what follows an opening quote. Quotes are how a template prints two opening braces.
 fn TagReader.quoted(edit self) -> Literal {
   start = @position()
   text: Text = @input.eat_until('"')

@@ -32,9 +32,19 @@ pub data Branch { condition: Condition, body: List<Node>, tag: Span }
 // left, and only until the answer is known.
 pub type Condition =
   | test_of(DataPath)
+  | compared(Comparison)
   | negated(Condition)
   | all_of(List<Condition>)
   | any_of(List<Condition>)
+
+// The sides are equal if they would print the same bytes, but an absent or empty value equals
+// nothing, not even itself. `unequal` holds exactly when `equal` doesn't.
+pub data Comparison { left: DataPath, sign: Sign, sign_span: Span, right: RightSide }
+pub type Sign = equal | unequal
+pub type RightSide = path(DataPath) | quoted(Quoted)
+
+// Text to compare with, which is never sent. It's never empty, and its span includes the quotes.
+pub data Quoted { text: Text, span: Span }
 
 // A definition, which prints nothing where it stands. Its body sees its parameters and the caller's
 // data. `size` counts its bytes in the source, with both of its tags.
@@ -90,8 +100,16 @@ pub spec fn Branch.lies_in(self, source: [u8]) -> Bool {
 pub spec fn Condition.lies_in(self, source: [u8]) -> Bool {
   match self {
     :test_of(path) => path.lies_in(source)
+    :compared(comparison) => comparison.lies_in(source)
     :negated(inner) => inner.lies_in(source)
     :all_of(operands) | :any_of(operands) => operands.all(operand => operand.lies_in(source))
+  }
+}
+
+pub spec fn Comparison.lies_in(self, source: [u8]) -> Bool {
+  @left.lies_in(source) and @sign_span.lies_in(source) and match @right {
+    :path(path) => path.lies_in(source)
+    :quoted(quoted) => quoted.span.lies_in(source)
   }
 }
 

@@ -9,13 +9,14 @@ pub table Kind | noun: Str {
   record       | "a record"
 }
 
-// In "{{a.b}}", a is opened and a.b is printed. A role with no kind accepts any value, or none.
-pub table Role | kind: Kind? | note: Str {
-  printed      | :text       | "printed as text"
-  looped       | :list       | "looped over as a list"
-  opened       | :record     | "used as a record"
-  tested       | none        | "tested"
-  passed       | none        | "passed to a fragment"
+// In "{{a.b}}", a is opened and a.b is printed. A role with no kind accepts any value.
+pub table Role | kind: Kind? | needs_guard: Bool | note: Str {
+  printed      | :text       | true              | "printed as text"
+  looped       | :list       | true              | "looped over as a list"
+  opened       | :record     | true              | "used as a record"
+  compared     | :text       | false             | "compared as text"
+  tested       | none        | false             | "tested"
+  passed       | none        | false             | "passed to a fragment"
 }
 
 // `is_guarded` says that the use is only reached once a test of the same value has passed.
@@ -24,7 +25,7 @@ pub table Role | kind: Kind? | note: Str {
 pub data Use { role: Role, span: Span, included_at: Span?, is_guarded: Bool, number: Int }
 
 // Whether rendering would go wrong here if the value were absent.
-pub fn Use.needs_value(self) -> Bool { @role.kind is not none and not @is_guarded }
+pub fn Use.needs_value(self) -> Bool { @role.needs_guard and not @is_guarded }
 
 pub fn Use.label(self) -> Label {
   Label { span: @span, note: @role.note, included_at: @included_at }
@@ -63,7 +64,7 @@ pub fn Usage.add(edit self, use: Use) fails Conflict {
 
 // Returns none if a value of any kind will do.
 pub fn Usage.kind(self) -> Kind? {
-  claim (result == :text) == @uses.any(use => use.role is :printed)
+  claim (result == :text) == @uses.any(use => use.role is :printed | :compared)
   claim (result == :list) == @uses.any(use => use.role is :looped)
   claim (result == :record) == @uses.any(use => use.role is :opened)
 
@@ -71,14 +72,19 @@ pub fn Usage.kind(self) -> Kind? {
 }
 
 pub fn Usage.is_optional(self) -> Bool {
-  claim result == every use in @uses { use.is_guarded or use.role is :tested | :passed }
+  claim result == every use in @uses { use.is_guarded or use.role is :tested | :compared | :passed }
 
   not @uses.any(use => use.needs_value())
 }
 
 // This is written without the table of roles, so that it checks the table too.
 pub spec fn clash(a: Role, b: Role) -> Bool {
-  a != b and a is :printed | :looped | :opened and b is :printed | :looped | :opened
+  match a {
+    :printed | :compared => b is :looped | :opened
+    :looped => b is :printed | :compared | :opened
+    :opened => b is :printed | :compared | :looped
+    :tested | :passed => false
+  }
 }
 
 pub spec fn Use.lies_in(self, source: [u8]) -> Bool {

@@ -107,3 +107,11 @@ test "listed text is text like any other" {
     "c is needed as a list, but is provided as text",
   ]
 }
+
+test "a compared value may be absent, but has to be text" {
+  expect found(`{{#if user.nick != user.name}}{{/if}}`).is_empty()
+  expect found(`{{#if vip == "yes" or user.name != vpi}}{{/if}}`) == [
+    "vip is needed as text, but is provided as a flag: [vip] compared as text",
+    "vpi is never provided, so it never equals anything: [vpi] compared as text",
+  ]
+}

@@ -3,7 +3,8 @@
 
 import random
 import templateshape {
-  Condition, DataPath, Label, Node, Problem, ProblemKind, Record, Shape, Span, analyze, parse,
+  Comparison, Condition, DataPath, Label, Node, Problem, ProblemKind, Record, Shape, Span, analyze,
+  parse,
 }
 import ./samples { sample_template, vary_fields }
 
@@ -12,6 +13,7 @@ table Role | kind: Str | note: Str {
   printed  | "text"    | "printed as text"
   looped   | "list"    | "looped over as a list"
   opened   | "record"  | "used as a record"
+  compared | "text"    | "compared as text"
   tested   | "flag"    | "tested"
   passed   | "flag"    | "passed to a fragment"
 }
@@ -43,6 +45,10 @@ fn Scope.given(self, condition: Condition, outcome: Bool) -> Scope {
 fn Scope.shown_by(self, condition: Condition, outcome: Bool) -> List<Text> {
   match condition {
     :test_of(path) => if outcome { [@value(path.names)] } else { [] }
+    :compared(comparison) => match (comparison.sign, outcome) {
+      (:equal, true) | (:unequal, false) => paths_in(comparison).map(path => @value(path.names))
+      else => []
+    }
     :negated(inner) => @shown_by(inner, not outcome)
     :all_of(operands) | :any_of(operands) => {
       shown = operands.map(operand => @shown_by(operand, outcome))
@@ -54,6 +60,10 @@ fn Scope.shown_by(self, condition: Condition, outcome: Bool) -> List<Text> {
   }
 }
 
+fn paths_in(comparison: Comparison) -> List<DataPath> {
+  if comparison.right is :path(right) { [comparison.left, right] } else { [comparison.left] }
+}
+
 fn Model.note(edit self, path: DataPath, last_role: Role, scope: Scope) {
   for size in 1..=path.names.size {
     value = scope.value(path.names[..size])
@@ -63,7 +73,7 @@ fn Model.note(edit self, path: DataPath, last_role: Role, scope: Scope) {
     @uses.push(Use {
       path: without_loops,
       kind: role.kind,
-      is_safe: role.kind == "flag" or scope.guards.has(value),
+      is_safe: role.kind == "flag" or role is :compared or scope.guards.has(value),
       label: Label { span, note: role.note, included_at: scope.includes.first() },
     })
   }
@@ -72,6 +82,7 @@ fn Model.note(edit self, path: DataPath, last_role: Role, scope: Scope) {
 fn Model.test(edit self, condition: Condition, outer: Scope) {
   match condition {
     :test_of(path) => @note(path, :tested, outer)
+    :compared(comparison) => for path in paths_in(comparison) { @note(path, :compared, outer) }
     :negated(inner) => @test(inner, outer)
     :all_of(operands) | :any_of(operands) => {
       @most_operands = max(@most_operands, operands.size)

@@ -66,3 +66,33 @@ test "a test of one item doesn't guard another item of the same list" {
 test "a test of a field doesn't guard a variable of the same name" {
   expect needed(`{{#if x}}{{#each a as x}}{{x}}{{/each}}{{/if}}`) == `{x: flag?, a: [text]}`
 }
+
+test "a comparison is a test, but the records on the way to it are needed" {
+  expect needed(`{{#if order.status == "shiped"}}On its way{{/if}}`) == `{order: {status: text?}}`
+  expect needed(`{{#if a and a.b != c.d}}{{/if}}`) == `{a: {b: text?}?, c: {d: text?}}`
+}
+
+test "sides that are known to be equal are guarded" {
+  source = each(
+    `{{#if plan != "free"}}Thanks{{else}}{{plan}}{{/if}}`,
+    `{{#if not plan=="free"}}Thanks{{else}}{{plan}}{{/if}}`,
+    `{{#if plan == "pro" or plan == "team"}}{{plan}}{{/if}}`,
+    `{{#if plan == plan}}{{plan}}{{/if}}`,
+  )
+
+  expect needed(source) == `{plan: text?}`
+  expect needed(`{{#if task.owner == me}}{{me}} {{task.owner}}{{/if}}`)
+    == `{task: {owner: text?}, me: text?}`
+  expect needed(`{{#if a == b or c == a}}{{a}}{{b}}{{c}}{{/if}}`) == `{a: text?, b: text, c: text}`
+}
+
+test "knowing that two sides differ guards neither" {
+  expect needed(`{{#if plan != "free"}}{{plan}}{{/if}}`) == `{plan: text}`
+  opening = each(
+    `{{#if a != b}}`,
+    `{{#if not a == b}}`,
+    `{{#if a == b}}{{else}}`,
+    `{{#if a != a and b != b}}`,
+  )
+  expect needed(opening + `{{a}}{{b}}{{/if}}`) == `{a: text, b: text}`
+}

@@ -23,6 +23,15 @@ fn Renderer.look_up(self, path: DataPath, variables: Map<Text, Data>) -> Data {
   value
 }
 
+// What a side of a comparison would print, or none if it's absent or empty.
+fn Renderer.side(self, path: DataPath, variables: Map<Text, Data>) -> Text? {
+  match @look_up(path, variables) {
+    :absent => none
+    :text(text) => if text.is_empty() { none } else { text }
+    else => fail broken(path)
+  }
+}
+
 fn Renderer.holds(self, condition: Condition, variables: Map<Text, Data>) -> Bool {
   match condition {
     :test_of(path) => match @look_up(path, variables) {
@@ -31,6 +40,15 @@ fn Renderer.holds(self, condition: Condition, variables: Map<Text, Data>) -> Boo
       :text(text) => not text.is_empty()
       :list(items) => not items.is_empty()
       :record(_) => true
+    }
+    :compared(comparison) => {
+      left = @side(comparison.left, variables)
+      right: Text? = match comparison.right {
+        :path(path) => @side(path, variables)
+        :quoted(quoted) => quoted.text
+      }
+
+      (left is not none and left == right) == (comparison.sign is :equal)
     }
     :negated(inner) => not @holds(inner, variables)
     :all_of(operands) => {
@@ -95,7 +113,7 @@ fn render(tree: List<Node>, root: Data) { Renderer { tree, root }.run(tree, Map(
 fn draw(shape: Shape, edit rng: Rng) -> Data {
   match shape {
     :flag => :flag(rng.below(3) > 0)
-    :text => :text("x".repeat(rng.below(5)))
+    :text => :text(["", "a", "a", "b", "c"][rng.below(5)])
     :one_of(values) => :text(values.key_at(rng.below(values.size)))
     :list(item) => :list(List.filled_by(rng.below(4), _ => draw(item, edit rng)))
     :record(record) =>
@@ -106,7 +124,14 @@ fn draw(shape: Shape, edit rng: Rng) -> Data {
 
 test "the renderer notices data that's absent or of the wrong kind" {
   root = Data.record(Map.of_pairs([("a", Data.text("x"))]))
-  source = each(`{{b}}`, `{{a.b}}`, `{{#each a as b}}{{/each}}`, `{{#if b.c}}{{/if}}`)
+  source = each(
+    `{{b}}`,
+    `{{a.b}}`,
+    `{{#each a as b}}{{/each}}`,
+    `{{#if b.c}}{{/if}}`,
+    `{{#if a == b.c}}{{/if}}`,
+    `{{#if b != b}}{{b}}{{/if}}`,
+  )
   expect render(parse(source), root) fails Broken { .. }
 }
 

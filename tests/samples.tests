@@ -4,8 +4,12 @@
 import random { Rng }
 import templateshape { Record, Shape }
 
-// By habit t is printed, l is looped over, and r, x and y are records. Now and then a template
-// breaks the habit, and so may have a conflict. `fragments` has the parameters of f0, f1 and so on.
+// What templates compare with, and what shapes list.
+const values = ["a", "b", "c"]
+
+// By habit t is printed or compared, l is looped over, and r, x and y are records. Now and then a
+// template breaks the habit, and so may have a conflict. `fragments` has the parameters of f0, f1
+// and so on.
 type Writer { rng: Rng, recent: List<Text> = [], fragments: List<List<Text>> = [] }
 
 // It has up to four fragments. Each may include those that were made before it, wherever they stand
@@ -54,11 +58,21 @@ fn Writer.path(edit self, last: Str) -> Text {
 
 fn Writer.condition(edit self, depth: Int) -> Text {
   match if depth == 0 { 0 } else { @rng.below(6) } {
-    0 | 1 | 2 => if @rng.below(4) == 0 { @record() } else { @path(@pick(["t", "t", "l"])) }
+    0 | 1 | 2 => match @rng.below(6) {
+      0 => @record()
+      1 | 2 => @comparison()
+      else => @path(@pick(["t", "t", "l"]))
+    }
     3 => "not {@condition(depth - 1)}"
     4 => @operands(" and ", depth - 1)
     else => @operands(" or ", depth - 1)
   }
+}
+
+fn Writer.comparison(edit self) -> Text {
+  left = @path("t")
+  sign = @pick([" == ", "==", " != "])
+  left + sign + if @rng.below(2) == 0 { @path("t") } else { "\"{@pick(values)}\"" }
 }
 
 // Now and then the parentheses are left out, so that "and" and "or" mix.
@@ -94,8 +108,6 @@ fn Writer.otherwise(edit self, depth: Int) -> Text {
 }
 
 fn tag(inside: Str) -> Text { "\{\{{inside}}}" }
-
-const values = ["a", "b", "c"]
 
 fn listed_text(edit rng: Rng) -> Shape {
   :one_of(Set.of(List.filled_by(1 + rng.below(2), _ => copy values[rng.below(values.size)])))

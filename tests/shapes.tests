@@ -1,3 +1,4 @@
+import templateshape { analyze }
 import ./helpers { needed }
 
 test "dots make records, and loops make lists" {
@@ -51,6 +52,25 @@ test "a record is neither text nor a list" {
     == "a.b can't be both used as a record and printed as text: [a.b] used as a record, [a.b] printed as text"
   expect needed(`{{#each a as b}}{{/each}}{{#if a.size}}{{/if}}`)
     == "a can't be both looped over as a list and used as a record: [a] looped over as a list, [a] used as a record"
+}
+
+test "a compared path is text, on either side" {
+  expect needed(`{{a}}{{#if a == b}}{{/if}}`) == `{a: text, b: text?}`
+  expect needed(`{{#each a as x}}{{/each}}{{#if b != a}}{{/if}}`)
+    == "a can't be both looped over as a list and compared as text: [a] looped over as a list, [a] compared as text"
+  expect needed(`{{#if a == a.b}}{{/if}}`)
+    == "a can't be both compared as text and used as a record: [a] compared as text, [a] used as a record"
+}
+
+test "a path that's compared and looped over is an error that shows both uses" {
+  _ = analyze(`{{#if tags == "new"}}{{/if}}{{#each tags as tag}}{{tag}}{{/each}}`) catch problem {
+    expect problem.kind == :conflict and problem.path == "tags"
+    expect problem.labels.map(label => "{label.span.column} {label.note}")
+      == ["7 compared as text", "37 looped over as a list"]
+    return
+  }
+
+  expect false
 }
 
 test "data can't nest without limit" {

@@ -25,6 +25,14 @@ fn outline(nodes: [Node]) -> Text {
 fn formula(condition: Condition) -> Text {
   match condition {
     :test_of(path) => path.names.join(".")
+    :compared(comparison) => {
+      right = match comparison.right {
+        :path(path) => path.names.join(".")
+        :quoted(quoted) => "'{quoted.text}'"
+      }
+
+      "{comparison.sign.name}({comparison.left.names.join(".")} {right})"
+    }
     :negated(inner) => "!{formula(inner)}"
     :all_of(operands) => "[{operands.map(operand => formula(operand)).join(" & ")}]"
     :any_of(operands) => "[{operands.map(operand => formula(operand)).join(" / ")}]"
@@ -114,6 +122,30 @@ test "not binds tighter than and, which binds tighter than or" {
   expect parsed(`{{#if not(a or b) and (c)}}{{/if}}`) == "if([![a / b] & c]:  | )"
 }
 
+test "a comparison may stand wherever a test may, and binds tighter than not" {
+  expect parsed(`{{#if a.b == "x"}}1{{else if not a!=b.c and (d=="y" or e)}}2{{/if}}`)
+    == "if(equal(a.b 'x'): '1' | [!unequal(a b.c) & [equal(d 'y') / e]]: '2' | )"
+}
+
+test "quoted text in a comparison has no escapes, and keeps its spaces" {
+  text = each(` `, `\`, `a or b`, `{{ } ~ ' == é`, "\n")
+  expect parsed(`{{#if a == "` + text + `"~}} 1{{/if}}`) == "if(equal(a '{text}'): '1' | )"
+}
+
+test "a comparison has the places of its sign and both sides" {
+  [:choice(choice)] =
+    parse(`{{#if a.b != "é" or` + "\n" + `c==d}}{{/if}}`) else panic("it's one block")
+  :any_of([:compared(first), :compared(second)]) =
+    choice.branches[0].condition else panic("it has two comparisons")
+  expect first.left.span == Span { start: 6, end: 9, line: 1, column: 7 }
+  expect first.sign_span == Span { start: 10, end: 12, line: 1, column: 11 }
+  expect first.right is :quoted(quoted)
+    and quoted.span == Span { start: 13, end: 17, line: 1, column: 14 }
+  expect second.sign_span == Span { start: 22, end: 24, line: 2, column: 2 }
+  expect second.right is :path(path)
+    and path.span == Span { start: 24, end: 25, line: 2, column: 4 }
+}
+
 test "a name may begin with a keyword, and a field may be one" {
   expect parsed(`{{#if notes or order.not}}{{elsewhere}}{{/if}}`)
     == "if([notes / order.not]: elsewhere | )"
@@ -178,7 +210,11 @@ fn write_condition(edit rng: Rng, depth: Int, binding: Int) -> Written {
   level = if depth == 0 { 3 } else { rng.below(4) }
   if level == 3 {
     name = "a.n{rng.below(100)}"
-    return Written { source: name, outline: name }
+    return match rng.below(4) {
+      0 => Written { source: "{name} == \"{name} or\"", outline: "equal({name} '{name} or')" }
+      1 => Written { source: "b!={name}", outline: "unequal(b {name})" }
+      else => Written { source: name, outline: name }
+    }
   }
 
   if level == 2 {
