@@ -4,9 +4,12 @@ import scan
 
 internal const name_bytes = ascii_set_where(c => c.is_letter() or c.is_digit() or c is '_' | '-')
 
+internal fn is_at_name(input: scan.Scanner) -> Bool {
+  input.peek_byte() is some(first) and (first.is_letter() or first == '_')
+}
+
 // Consumes the name that begins exactly here, if there is one.
 internal fn eat_name(edit input: scan.Scanner) -> Text? {
-  first = try input.peek_byte()
-  if not (first.is_letter() or first == '_') { return none }
+  if not is_at_name(input) { return none }
   input.eat_while(name_bytes)
 }

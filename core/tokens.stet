@@ -2,7 +2,7 @@
 
 import scan
 import ./lexer { Tag, whitespace }
-import ./names { eat_name, name_bytes }
+import ./names { eat_name, is_at_name, name_bytes }
 import ./problem { Problem }
 import ./span { Locator, Span }
 import ./tree {
@@ -198,19 +198,36 @@ fn TagReader.test_or_comparison(edit self) -> Condition fails Problem {
   claim if succeeds { result.lies_in(@locator.source) }
   claim if fails Problem(problem) { problem.lies_in(@locator.source) }
 
+  @skip_spaces()
+  if @input.peek_byte() is some('"' | '\'' | '-' | '0'..='9') and @input.rest.has('=') {
+    fail @expected(`a path on the left, and any text in double quotes on the right, as in a == "1"`)
+  }
+
   left = @path()
   sign = @sign() else return :test_of(left)
   sign_span = @span_from(@position() - "==".size)
-  :compared(Comparison { left, sign, sign_span, right: @right_side() })
+  right = @right_side()
+  @skip_spaces()
+  if @input.peek_byte() is some('=' | '!') {
+    fail @expected(`"and" or "or" between two comparisons, as in a == b and b == c`)
+  }
+
+  :compared(Comparison { left, sign, sign_span, right })
 }
 
-fn TagReader.sign(edit self) -> Sign? {
+fn TagReader.sign(edit self) -> Sign? fails Problem {
   if @eat("==") { return :equal }
-  if @eat("!=") { :unequal } else { none }
+  if @eat("!=") { return :unequal }
+  if @input.peek_byte() == '=' { fail @expected("== to compare, and not a single =") }
+  none
 }
 
 fn TagReader.right_side(edit self) -> RightSide fails Problem {
-  if not @eat(`"`) { return :path(@path()) }
+  @skip_spaces()
+  if is_at_name(@input) { return :path(@path()) }
+  if not @eat(`"`) {
+    fail @expected(`a path, or text in double quotes, as in "paid" or "1"`)
+  }
 
   opening_quote = @span_from(@position() - 1)
   text = @quoted().text

@@ -146,6 +146,35 @@ test "a comparison has the places of its sign and both sides" {
     and path.span == Span { start: 24, end: 25, line: 2, column: 4 }
 }
 
+fn refused_condition(condition: Str) -> Text {
+  _ = parse(tag("#if {condition}") + tag("/if")) catch problem {
+    return "{problem.kind.name} at {problem}"
+  }
+
+  "accepted"
+}
+
+test "a mistake in a comparison says how to write it" {
+  expect refused_condition(each(`a = "x"`, `a =b`))
+    == "syntax at 1:9: expected == to compare, and not a single ="
+  expect refused_condition(each(`a == 'x'`, `a == 1`, `a != -1.5`, `a == “x”`, `a == `, `a == (b)`))
+    == `syntax at 1:12: expected a path, or text in double quotes, as in "paid" or "1"`
+  expect refused_condition(each(`"x" == a`, `'x' != a`, `1 == a`, `"x" == "x"`))
+    == `syntax at 1:7: expected a path on the left, and any text in double quotes on the right, as in a == "1"`
+  expect refused_condition(each(`a == b == c`, `a == b != c`))
+    == `syntax at 1:14: expected "and" or "or" between two comparisons, as in a == b and b == c`
+}
+
+test "a comparison's quoted text isn't empty, and ends inside its tag" {
+  expect refused_condition(`a == ""`) == "syntax at 1:13: expected some text between the quotes"
+  expect refused_condition(each(`a == "x`, `a == "x}}"`))
+    == "syntax at 1:14: expected a closing quote"
+}
+
+test "a value that's compared with nothing is no condition" {
+  expect refused_condition(each(`"x"`, `1`)) == "syntax at 1:7: expected a name"
+}
+
 test "a name may begin with a keyword, and a field may be one" {
   expect parsed(`{{#if notes or order.not}}{{elsewhere}}{{/if}}`)
     == "if([notes / order.not]: elsewhere | )"
