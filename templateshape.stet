@@ -69,8 +69,8 @@ pub fn analyze(source: Str, max_included_bytes: Size = 1_000_000) -> Template fa
   Template { tree: nodes, shape: needs.shape(), needs }
 }
 
-// Returns a problem for each path at which the template asks for more than is provided. Each points
-// at all the uses that cause it.
+// Returns a problem for each path at which the template asks for more than is provided, and for
+// each two sides that it compares but that can never be equal. Each points at all its causes.
 pub fn Template.disagreements(self, provided: Record) -> List<Problem> {
   claim result.is_empty() == rules.are_served(provided, rules.demands_of(@tree))
   claim every found in result { found.lies_in(@needs.source) }

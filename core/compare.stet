@@ -2,6 +2,7 @@
 
 part compare_proofs
 
+import ./equality
 import ./needs { Needs, SlotId }
 import ./problem { Label, Problem, ProblemKind }
 import ./rules { Route, shape_at }
@@ -22,7 +23,8 @@ table Mismatch   | kind: ProblemKind {
 // A problem, and the number of the first use that causes it.
 data Finding { problem: Problem, first_use: Int }
 
-// Returns one problem for each path that disagrees, in the order that the template reaches them.
+// Returns one problem for each path that disagrees, and for each two sides that can never be equal,
+// in the order that the template reaches them.
 pub fn disagreements(needs: Needs, provided: Record) -> List<Problem> {
   proved require needs.is_settled()
 
@@ -34,6 +36,7 @@ pub fn disagreements(needs: Needs, provided: Record) -> List<Problem> {
 
   var findings = List<Finding>()
   compare_fields(needs, needs.root(), provided, edit findings)
+  judge_comparisons(needs, provided, edit findings)
   findings.sort_by(finding => finding.first_use)
 
   var problems = List<Problem>()
@@ -81,6 +84,18 @@ fn compare(needs: Needs, id: SlotId, provided: read Shape?, edit findings: List<
     (some(:record), :record(record)) => compare_fields(needs, id, record, edit findings)
     (some(:list), :list(item)) => compare(needs, needs.item_of(id), item, edit findings)
     else => {}
+  }
+}
+
+fn judge_comparisons(needs: Needs, provided: Record, edit findings: List<Finding>) {
+  if needs.comparisons.is_empty() { return }
+
+  shapes = equality.shapes_of_slots(needs, provided)
+  for sides, uses in needs.comparisons {
+    message = equality.why_never_equal(needs, sides, shapes) else continue
+    path = needs.path_of(sides.left)
+    problem = Problem { kind: :never_equal, message, labels: labels_of(uses), path }
+    findings.push(Finding { problem, first_use: uses[0].number })
   }
 }
 

@@ -7,7 +7,7 @@ part infer_proofs
 
 import ./fragments { Fragments, are_matched }
 import ./guards { Formula, Side, Value }
-import ./needs { Needs }
+import ./needs { Counterpart, Needs, Sides }
 import ./problem { Problem }
 import ./rules { Demand, Place, Scope, Variables }
 import ./span { Span }
@@ -271,6 +271,23 @@ fn Walker.walk_comparison(edit self, comparison: Comparison, scope: ProofOnly<Sc
     :quoted(quoted) => :quoted(quoted.text)
   }
 
+  counterpart: Counterpart = match right {
+    :value(value) => :slot(value.slot)
+    :quoted(text) => :quoted(text)
+  }
+
+  @needs.add_comparison(
+    Sides { left: left.slot, right: counterpart },
+    Use {
+      role: :compared,
+      span: comparison.right.span(),
+      included_at: @included_at,
+      is_guarded: false,
+      number: @uses_seen,
+    },
+  )
+
+  @uses_seen += 1
   :compared(left, comparison.sign, right)
 }
 

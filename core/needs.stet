@@ -17,13 +17,19 @@ internal type Step = field(Text) | item
 internal type Slot {
   internal readonly usage: Usage = Usage.new(),
   internal readonly children: Map<Step, SlotId> = Map(),
-  origin: (SlotId, Step)? = none,
+  internal readonly origin: (SlotId, Step)? = none,
   internal readonly depth: Int = 0,
   internal readonly route: ProofOnly<Route>,
 }
 
+// What's compared, whatever the sign.
+internal data Sides { left: SlotId, right: Counterpart }
+internal type Counterpart = slot(SlotId) | quoted(Text)
+
+// `comparisons` has a use for each time that two sides are compared, which covers the right one.
 pub type Needs {
   internal readonly slots: List<Slot>,
+  internal readonly comparisons: Map<Sides, List<Use>> = Map(),
   internal readonly ids: ProofOnly<SpecMap<Route, SlotId>>,
   pub readonly demands: ProofOnly<List<Demand>>,
   pub readonly source: ProofOnly<List<u8>>,
@@ -147,6 +153,10 @@ internal fn Needs.add_use(edit self, id: SlotId, use: Use) fails Problem {
 
   @slots[id].usage.add(use) catch conflict { fail conflict_problem(@path_of(id), conflict) }
   @demands = proof_only(@demands + [demand_of(@slots[id].route, use)])
+}
+
+internal fn Needs.add_comparison(edit self, take sides: Sides, use: Use) {
+  @comparisons.get_or_insert(sides, []).push(use)
 }
 
 fn conflict_problem(path: Str, conflict: Conflict) -> Problem {

@@ -15,6 +15,7 @@ pub type ProblemKind =
   | wrong_kind
   | may_be_absent
   | never_provided
+  | never_equal
 
 // A place that a problem points at, and what the template does there. For a use inside a
 // fragment, `included_at` is the tag outside all fragments that leads to it.

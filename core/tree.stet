@@ -46,6 +46,13 @@ pub type RightSide = path(DataPath) | quoted(Quoted)
 // Text to compare with, which is never sent. It's never empty, and its span includes the quotes.
 pub data Quoted { text: Text, span: Span }
 
+pub fn RightSide.span(self) -> Span {
+  match self {
+    :path(path) => path.span
+    :quoted(quoted) => quoted.span
+  }
+}
+
 // A definition, which prints nothing where it stands. Its body sees its parameters and the caller's
 // data. `size` counts its bytes in the source, with both of its tags.
 pub data Fragment { name: Text, parameters: List<Text>, body: List<Node>, tag: Span, size: Size }

@@ -6,7 +6,7 @@ import templateshape {
   Comparison, Condition, DataPath, Label, Node, Problem, ProblemKind, Record, Shape, Span, analyze,
   parse,
 }
-import ./samples { sample_template, vary_fields }
+import ./samples { sample_template, sample_values, vary_fields }
 
 // The kind is "flag" for a use that accepts anything.
 table Role | kind: Str | note: Str {
@@ -20,6 +20,9 @@ table Role | kind: Str | note: Str {
 
 data Use { path: Text, kind: Text, is_safe: Bool, label: Label }
 
+// `right` is a path, or text in its quotes. It's reached once there have been `after` uses.
+data Compared { left: Text, right: Text, label: Label, after: Int }
+
 data Scope {
   variables: Map<Text, Text> = Map(),
   guards: List<Text> = [],
@@ -29,6 +32,7 @@ data Scope {
 type Model {
   tree: List<Node>,
   uses: List<Use> = [],
+  comparisons: List<Compared> = [],
   loops: Int = 0,
   most_operands: Int = 0,
   most_includes: Int = 0,
@@ -82,7 +86,20 @@ fn Model.note(edit self, path: DataPath, last_role: Role, scope: Scope) {
 fn Model.test(edit self, condition: Condition, outer: Scope) {
   match condition {
     :test_of(path) => @note(path, :tested, outer)
-    :compared(comparison) => for path in paths_in(comparison) { @note(path, :compared, outer) }
+    :compared(comparison) => {
+      @note(comparison.left, :compared, outer)
+      left = copy @uses[@uses.size - 1].path
+      (right, span) = match comparison.right {
+        :quoted(quoted) => ("\"{quoted.text}\"", quoted.span)
+        :path(path) => {
+          @note(path, :compared, outer)
+          (copy @uses[@uses.size - 1].path, path.span)
+        }
+      }
+
+      label = Label { span, note: "compared as text", included_at: outer.includes.first() }
+      @comparisons.push(Compared { left, right, label, after: @uses.size })
+    }
     :negated(inner) => @test(inner, outer)
     :all_of(operands) | :any_of(operands) => {
       @most_operands = max(@most_operands, operands.size)
@@ -200,14 +217,15 @@ test "the shape and the conflicts are those of the plain model" (seed: u64) {
   expect model.conflict() is none and template.shape == model.record("")
 }
 
-data Offer { kind: Text, is_optional: Bool }
+data Offer { kind: Text, is_optional: Bool, values: List<Text>? = none }
 
 // Spells out each path that's provided.
 fn add_offers(edit offers: Map<Text, Offer>, path: Str, shape: Shape, is_optional: Bool) {
   match shape {
     :optional(inner) => add_offers(edit offers, path, inner, true)
     :flag => offers[path] = Offer { kind: "flag", is_optional }
-    :text | :one_of(_) => offers[path] = Offer { kind: "text", is_optional }
+    :text => offers[path] = Offer { kind: "text", is_optional }
+    :one_of(listed) => offers[path] = Offer { kind: "text", is_optional, values: listed.keys() }
     :list(item) => {
       offers[path] = Offer { kind: "list", is_optional }
       add_offers(edit offers, "{path}[]", item, false)
@@ -238,14 +256,37 @@ fn Model.blame(self, use: Use, offers: Map<Text, Offer>) -> ProblemKind? {
   if offer.is_optional and not use.is_safe { :may_be_absent } else { none }
 }
 
-// One for each path, in the order that the template reaches their first causes. No label repeats.
+// The values of the samples that a side may have, or none if it isn't text.
+fn values_of(side: Str, offers: Map<Text, Offer>) -> List<Text>? {
+  if side.starts_with(`"`) { return [side.trim_chars(`"`)] }
+  offer = try offers.get(side)
+  if offer.kind == "text" { offer.values else sample_values } else { none }
+}
+
+fn Compared.is_never_equal(self, offers: Map<Text, Offer>) -> Bool {
+  lefts = values_of(@left, offers) else return false
+  rights = values_of(@right, offers) else return false
+  not lefts.any(left => rights.any(right => left == right and left != ""))
+}
+
+// One for each path and for each two sides, in the order that the template reaches their first
+// causes. No label repeats.
 fn Model.disagreements(self, provided: Record) -> List<Report> {
   var offers = Map<Text, Offer>(), reports = Map<Text, Report>()
   add_offers(edit offers, "", :record(provided), false)
-  for use in @uses {
-    kind = @blame(use, offers) else continue
-    reports.get_or_insert(use.path, Report { kind, path: use.path, labels: [] }).labels
-      .push_unique(use.label)
+  for i, use in @uses {
+    if @blame(use, offers) is some(kind) {
+      reports.get_or_insert(use.path, Report { kind, path: use.path, labels: [] }).labels
+        .push_unique(use.label)
+    }
+
+    for compared in @comparisons {
+      if compared.after == i + 1 and compared.is_never_equal(offers) {
+        report = Report { kind: :never_equal, path: compared.left, labels: [] }
+        reports.get_or_insert("{compared.left} {compared.right}", report).labels
+          .push_unique(compared.label)
+      }
+    }
   }
 
   reports.values()
@@ -279,7 +320,7 @@ test "the samples have each kind of disagreement" {
     }
   }
 
-  expect counts.size == 4 and counts.values().all(count => count >= 20)
+  expect counts.size == 5 and counts.values().all(count => count >= 20)
 }
 
 test "the samples have wide conditions, and fragments that are reached through others" {

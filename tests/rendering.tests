@@ -114,7 +114,7 @@ fn draw(shape: Shape, edit rng: Rng) -> Data {
   match shape {
     :flag => :flag(rng.below(3) > 0)
     :text => :text(["", "a", "a", "b", "c"][rng.below(5)])
-    :one_of(values) => :text(values.key_at(rng.below(values.size)))
+    :one_of(values) => :text(rng.choice(values.keys()) else "")
     :list(item) => :list(List.filled_by(rng.below(4), _ => draw(item, edit rng)))
     :record(record) =>
       :record(Map.of_pairs(record.fields.map((name, field) => (name, draw(field, edit rng)))))
@@ -159,7 +159,8 @@ test "a template renders on any provided data that it doesn't disagree with" (se
   var rng = random.new(seed)
   for _ in 0..10 {
     provided = vary_fields(template.shape, edit rng)
-    if template.disagreements(provided).all(problem => problem.kind == :never_provided) {
+    if template.disagreements(provided)
+        .all(problem => problem.kind is :never_provided | :never_equal) {
       for _ in 0..3 { render(template.tree, draw(:record(provided), edit rng)) }
     }
   }

@@ -5,7 +5,7 @@ import random { Rng }
 import templateshape { Record, Shape }
 
 // What templates compare with, and what shapes list.
-const values = ["a", "b", "c"]
+pub const sample_values: List<Text> = ["a", "b", "c"]
 
 // By habit t is printed or compared, l is looped over, and r, x and y are records. Now and then a
 // template breaks the habit, and so may have a conflict. `fragments` has the parameters of f0, f1
@@ -72,7 +72,8 @@ fn Writer.condition(edit self, depth: Int) -> Text {
 fn Writer.comparison(edit self) -> Text {
   left = @path("t")
   sign = @pick([" == ", "==", " != "])
-  left + sign + if @rng.below(2) == 0 { @path("t") } else { "\"{@pick(values)}\"" }
+  if @rng.below(2) == 0 { return left + sign + @path("t") }
+  "{left}{sign}\"{sample_values[@rng.below(sample_values.size)]}\""
 }
 
 // Now and then the parentheses are left out, so that "and" and "or" mix.
@@ -109,8 +110,9 @@ fn Writer.otherwise(edit self, depth: Int) -> Text {
 
 fn tag(inside: Str) -> Text { "\{\{{inside}}}" }
 
+// Now and then it's a list that the notation would refuse.
 fn listed_text(edit rng: Rng) -> Shape {
-  :one_of(Set.of(List.filled_by(1 + rng.below(2), _ => copy values[rng.below(values.size)])))
+  :one_of(Set.of((sample_values + [""]).filter(_ => rng.below(2) == 0)))
 }
 
 // Now and then makes a part of a shape optional, required or another kind, lists the values of some
