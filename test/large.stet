@@ -22,20 +22,20 @@ fn check_explanation(problem: Problem, source: Str) {
 
 // Analyzes, compares and explains, and returns the kind of the mistake or the count of
 // disagreements.
-fn outcome_of(source: Str) -> Text {
+fn outcome_of(source: Str, provided: Record) -> Text {
   template = analyze(source) catch mistake {
     check_explanation(mistake, source)
     return mistake.kind.name
   }
 
-  problems = template.disagreements(Record { fields: Map() })
+  problems = template.disagreements(provided)
   for problem in problems { check_explanation(problem, source) }
   "{problems.size}"
 }
 
-fn run(name: Str, source: Str, expected: Str) {
+fn run(name: Str, source: Str, expected: Str, notation: Str = `{}`) {
   started = Clock.monotonic()
-  outcome = outcome_of(source)
+  outcome = outcome_of(source, Record.parse(notation))
   took = Clock.monotonic() - started
   Console.print("{name}: {source.size} bytes, {took.ms()} ms")
   if outcome != expected or took > time_limit { fail Unexpected { name, outcome, took } }
@@ -63,6 +63,41 @@ fn fragment_ring(count: Int) -> Text {
 fn deepest_nesting() -> Text {
   condition = "(a or a and ".repeat(64) + "b" + ".b".repeat(63) + ")".repeat(64)
   tag("#if a").repeat(63) + tag("#if {condition}") + tag("/if").repeat(64)
+}
+
+fn any_of(operands: [Text]) -> Text { tag("#if {operands.join(" or ")}") + tag("/if") }
+
+fn listed(values: [Text]) -> Text { "text(\"{values.join(`", "`)}\")" }
+
+fn run_comparisons() {
+  long_lists = "\{a: {listed(names(100_000))}, b: {listed(names(100_000).map(name => "x{name}"))}}"
+  misspelled = names(60_000).map(name => "a==\"{name}?\"")
+  run("many values that aren't in a long list", any_of(misspelled), "60000", long_lists)
+  run("two long lists, compared many times", any_of(List.filled(125_000, "a==b")), "1", long_lists)
+
+  short_lists = names(50_000).map(name => "{name}: {listed(["?"])}").join(", ")
+  run(
+    "a long list and many short ones",
+    any_of(names(50_000).map(name => "a=={name}")),
+    "50000",
+    "\{a: {listed(names(100_000))}, {short_lists}}",
+  )
+
+  long_name = "l".repeat(500_000)
+  run(
+    "many comparisons below a long name",
+    tag("#each {long_name} as a") + any_of(misspelled[..30_000]) + tag("/each"),
+    "0",
+    "\{{long_name}: [text]}",
+  )
+
+  fragment = tag("#fragment f") + any_of(List.filled(280, "a==b")) + tag("/fragment")
+  run(
+    "many comparisons in a fragment that's included many times",
+    fragment + tag("> f").repeat(435),
+    "1",
+    long_lists,
+  )
 }
 
 fn main() {
@@ -104,4 +139,5 @@ fn main() {
   run("unclosed blocks", tag("#if a").repeat(100_000), "too_deep")
   run("an unclosed comment", `{{!-- ` + "}".repeat(1_000_000), "syntax")
   run("a comment full of braces", `{{!-- ` + `{`.repeat(1_000_000) + "--}}", "0")
+  run_comparisons()
 }
