@@ -212,7 +212,7 @@ fn TagReader.test_or_comparison(edit self) -> Condition fails Problem {
     fail @expected(`"and" or "or" between two comparisons, as in a == b and b == c`)
   }
 
-  :compared(Comparison { left, sign, sign_span, right })
+  :compared(Box.of(Comparison { left, sign, sign_span, right }))
 }
 
 fn TagReader.sign(edit self) -> Sign? fails Problem {

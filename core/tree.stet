@@ -32,7 +32,7 @@ pub data Branch { condition: Condition, body: List<Node>, tag: Span }
 // left, and only until the answer is known.
 pub type Condition =
   | test_of(DataPath)
-  | compared(Comparison)
+  | compared(Box<Comparison>)  // The box keeps every other condition small.
   | negated(Condition)
   | all_of(List<Condition>)
   | any_of(List<Condition>)
