@@ -73,6 +73,7 @@ pub fn analyze(source: Str, max_included_bytes: Size = 1_000_000) -> Template fa
 // each two sides that it compares but that can never be equal. Each points at all its causes.
 pub fn Template.disagreements(self, provided: Record) -> List<Problem> {
   claim result.is_empty() == rules.are_served(provided, rules.demands_of(@tree))
+  claim rules.tell_never_equal(result, provided, rules.demands_of(@tree))
   claim every found in result { found.lies_in(@needs.source) }
 
   compare.disagreements(@needs, provided)

@@ -3,7 +3,7 @@
 part compare_proofs
 
 import ./equality
-import ./needs { Needs, SlotId }
+import ./needs { Needs, Sides, SlotId, pairing_of, partner_of }
 import ./problem { Label, Problem, ProblemKind }
 import ./rules { Route, shape_at }
 import ./shape { Record, Shape }
@@ -32,11 +32,12 @@ pub fn disagreements(needs: Needs, provided: Record) -> List<Problem> {
     agrees_if_served(needs, provided)
   }
 
+  claim rules.tell_never_equal(result, provided, needs.demands)
   claim every problem in result { problem.lies_in(needs.source) }
 
   var findings = List<Finding>()
   compare_fields(needs, needs.root(), provided, edit findings)
-  judge_comparisons(needs, provided, edit findings)
+  findings.append(judge_comparisons(needs, provided))
   findings.sort_by(finding => finding.first_use)
 
   var problems = List<Problem>()
@@ -51,6 +52,7 @@ fn compare_fields(needs: Needs, id: SlotId, provided: Record, edit findings: Lis
 
   claim findings.size >= old findings.size
   claim if lie_in(old findings, needs.source) { lie_in(findings, needs.source) }
+  claim if are_mismatches(old findings) { are_mismatches(findings) }
   claim (findings.size == old findings.size) == fields_agree(needs, id, provided)
   claim terminates
 
@@ -71,6 +73,7 @@ fn compare(needs: Needs, id: SlotId, provided: read Shape?, edit findings: List<
 
   claim findings.size >= old findings.size
   claim if lie_in(old findings, needs.source) { lie_in(findings, needs.source) }
+  claim if are_mismatches(old findings) { are_mismatches(findings) }
   claim (findings.size == old findings.size) == agrees(needs, id, provided)
 
   usage = needs.slots[id].usage
@@ -87,16 +90,35 @@ fn compare(needs: Needs, id: SlotId, provided: read Shape?, edit findings: List<
   }
 }
 
-fn judge_comparisons(needs: Needs, provided: Record, edit findings: List<Finding>) {
-  if needs.comparisons.is_empty() { return }
+fn judge_comparisons(needs: Needs, provided: Record) -> List<Finding> {
+  claim lie_in(result, needs.source)
+  claim every finding in result {
+    finding.problem.kind == :never_equal
+      and rules.is_deserved(finding.problem, provided, needs.demands)
+  }
+
+  claim every demand in needs.demands {
+    if rules.is_hopeless(provided, demand) {
+      any finding in result { rules.tells_of(finding.problem, demand) }
+    }
+  }
+
+  if needs.comparisons.is_empty() { return [] }
 
   shapes = equality.shapes_of_slots(needs, provided)
+  var findings = List<Finding>()
   for sides, uses in needs.comparisons {
-    message = equality.why_never_equal(needs, sides, shapes) else continue
+    invariant every done, done_uses in needs.comparisons {
+      _rest.has(done) or are_told(needs, provided, done, done_uses, findings)
+    }
+
+    message = equality.why_never_equal(needs, sides, shapes, proof_only(provided)) else continue
     path = needs.path_of(sides.left)
     problem = Problem { kind: :never_equal, message, labels: labels_of(uses), path }
     findings.push(Finding { problem, first_use: uses[0].number })
   }
+
+  findings
 }
 
 fn offer_of(shape: Shape) -> Offer {
@@ -158,6 +180,8 @@ fn labels_of(uses: [Use]) -> List<Label> {
   claim every label in result {
     any use in uses { use.label() == label }
   }
+
+  claim every use in uses { result.has(use.label()) }
 
   Set.of(uses.map(use => use.label())).keys()
 }

@@ -8,7 +8,7 @@ spec fn agrees(needs: Needs, id: SlotId, provided: Shape?) -> Bool {
 
   slot = needs.slots[id]
   shape = provided else return false
-  every use in slot.usage.uses { rules.serves(shape, rules.demand_of(slot.route, use)) }
+  every use in slot.usage.uses { rules.serves(shape, rules.use_of(slot.route, use)) }
     and match (slot.usage.kind(), rules.present(shape)) {
       (some(:record), :record(record)) => fields_agree(needs, id, record)
       (some(:list), :list(item)) =>
@@ -31,15 +31,18 @@ spec fn fields_agree(needs: Needs, id: SlotId, provided: Record) -> Bool {
 proof fn agrees_if_served(needs: Needs, provided: Record) {
   require needs.is_settled()
 
-  claim fields_agree(needs, needs.root(), provided) == rules.are_served(provided, needs.demands)
+  claim fields_agree(needs, needs.root(), provided)
+    == rules.are_uses_served(provided, needs.demands)
 
   if fields_agree(needs, needs.root(), provided) {
     prove every demand in needs.demands {
-      shape_at(provided, demand.route) is some(shape) and rules.serves(shape, demand)
+      if demand is :use(use) {
+        shape_at(provided, use.route) is some(shape) and rules.serves(shape, use)
+      }
     } by {
-      agreement_goes_down(needs, provided, demand.route)
+      if demand is :use(served) { agreement_goes_down(needs, provided, served.route) }
     }
-  } else if rules.are_served(provided, needs.demands) {
+  } else if rules.are_uses_served(provided, needs.demands) {
     prove every _, child in needs.slots[0].children {
       agrees(needs, child, shape_at(provided, needs.route_of(child)))
     } by {
@@ -62,11 +65,16 @@ proof fn agreement_goes_down(needs: Needs, provided: Record, route: Route) {
 }
 
 proof fn served_slot_agrees(needs: Needs, provided: Record, id: SlotId) {
-  require needs.is_settled() and rules.are_served(provided, needs.demands) and needs.has(id)
+  require needs.is_settled() and rules.are_uses_served(provided, needs.demands) and needs.has(id)
   require needs.slots[id].usage.uses.size > 0 or shape_at(provided, needs.route_of(id)) is not none
   decreases max_nesting - needs.slots[id].depth
 
   claim agrees(needs, id, shape_at(provided, needs.route_of(id)))
+
+  prove every use in needs.slots[id].usage.uses {
+    shape_at(provided, needs.route_of(id)) is some(shape)
+      and rules.serves(shape, rules.use_of(needs.route_of(id), use))
+  }
 
   prove every _, child in needs.slots[id].children {
     agrees(needs, child, shape_at(provided, needs.route_of(child)))
@@ -77,4 +85,28 @@ proof fn served_slot_agrees(needs: Needs, provided: Record, id: SlotId) {
 
 spec fn lie_in(findings: [Finding], source: [u8]) -> Bool {
   every finding in findings { finding.problem.lies_in(source) }
+}
+
+spec fn are_mismatches(findings: [Finding]) -> Bool {
+  every finding in findings { finding.problem.kind != :never_equal }
+}
+
+spec fn are_told(
+  needs: Needs,
+  provided: Record,
+  sides: Sides,
+  uses: [Use],
+  findings: [Finding],
+) -> Bool {
+  if rules.is_never_equal(
+    provided,
+    needs.route_of(sides.left),
+    partner_of(needs.slots, sides.right),
+  ) {
+    any finding in findings {
+      every use in uses {
+        rules.tells_of(finding.problem, :pairing(pairing_of(needs.slots, sides, use)))
+      }
+    }
+  }
 }

@@ -9,7 +9,7 @@ import ./fragments { Fragments, are_matched }
 import ./guards { Formula, Side, Value }
 import ./needs { Counterpart, Needs, Sides }
 import ./problem { Problem }
-import ./rules { Demand, Place, Scope, Variables }
+import ./rules { Demand, PathUse, Place, Scope, Variables }
 import ./span { Span }
 import ./tree {
   Branch, Choice, Comparison, Condition, DataPath, Fragment, Include, Loop, Node, lie_in,
@@ -260,7 +260,7 @@ fn Walker.walk_comparison(edit self, comparison: Comparison, scope: ProofOnly<Sc
 
   claim if succeeds { @is_back_in(scope, old self) and @needs.demands == demands }
   claim if succeeds {
-    is_formula_of(@needs, result, :compared(comparison), scope.variables)
+    is_formula_of(@needs, result, :compared(Box.of(comparison)), scope.variables)
   }
 
   claim if fails Problem(problem) { (old self).may_report(problem, demands) }
@@ -406,7 +406,7 @@ fn Walker.use_path(edit self, path: DataPath, role: Role, scope: ProofOnly<Scope
     invariant @needs.are_fields_used(value.slot) and @needs.have_lists_items(none)
     invariant @needs.demands + rules.in_path_from(path, i, role, scope) == demands
     invariant stands_for(@needs, value, rules.place_at(path, i, scope.variables))
-    invariant rules.spot_of(span) == rules.demand_at(path, i, role, scope).spot
+    invariant rules.spot_of(span) == rules.use_at(path, i, role, scope).spot
 
     @add_use(value, :opened, span, scope)
     span.end += ".".size + name.size
@@ -421,13 +421,13 @@ fn Walker.add_use(edit self, value: Value, role: Role, span: Span, scope: ProofO
     fails Problem {
   spec place = place_of(old @needs, value)
   spec demands = old @needs.demands + [
-    Demand {
+    :use(PathUse {
       route: place.route,
       role,
       spot: rules.spot_of(span),
       included_at: scope.included_at,
       is_guarded: scope.guards(place),
-    },
+    }),
   ]
 
   proved require @mirrors(scope) and stands_for(@needs, value, place_of(@needs, value))

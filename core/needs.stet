@@ -3,7 +3,7 @@
 part needs_proofs
 
 import ./problem { Problem }
-import ./rules { Demand, Route, demand_of }
+import ./rules { Demand, Pairing, Partner, Route, use_of }
 import ./shape { Record, Shape }
 import ./span { Span }
 import ./tree { max_nesting }
@@ -62,11 +62,28 @@ pub type Needs {
 
   // Each slot has the uses that were added at its route, and no others.
   claim every slot in @slots {
-    every use in slot.usage.uses { @demands.has(demand_of(slot.route, use)) }
+    every use in slot.usage.uses { @demands.has(:use(use_of(slot.route, use))) }
   }
   claim every demand in @demands {
-    @ids.get(demand.route) is some(id)
-      and any use in @slots[id].usage.uses { demand_of(demand.route, use) == demand }
+    if demand is :use(wanted) {
+      @ids.get(wanted.route) is some(id)
+        and any use in @slots[id].usage.uses { use_of(wanted.route, use) == wanted }
+    }
+  }
+
+  // The same goes for the comparisons of each two sides.
+  claim every sides, uses in @comparisons { are_slots(@slots, sides) and uses.size > 0 }
+  claim every sides, uses in @comparisons {
+    every use in uses {
+      @demands.has(:pairing(pairing_of(@slots, sides, use))) and use.lies_in(@source)
+    }
+  }
+  claim every demand in @demands {
+    if demand is :pairing(wanted) {
+      any sides, uses in @comparisons {
+        any use in uses { pairing_of(@slots, sides, use) == wanted }
+      }
+    }
   }
 
   claim every slot in @slots {
@@ -130,7 +147,7 @@ internal fn Needs.child(
 }
 
 internal fn Needs.add_use(edit self, id: SlotId, use: Use) fails Problem {
-  spec demands = old @demands + [demand_of((old self).route_of(id), use)]
+  spec demands = old @demands + [:use(use_of((old self).route_of(id), use))]
 
   proved require @has(id) and @route_of(id) != :root and use.lies_in(@source)
 
@@ -152,11 +169,18 @@ internal fn Needs.add_use(edit self, id: SlotId, use: Use) fails Problem {
   claim if fails Problem(problem) { problem.shows_include(use.included_at) }
 
   @slots[id].usage.add(use) catch conflict { fail conflict_problem(@path_of(id), conflict) }
-  @demands = proof_only(@demands + [demand_of(@slots[id].route, use)])
+  @demands = proof_only(@demands + [:use(use_of(@slots[id].route, use))])
 }
 
-internal fn Needs.add_comparison(edit self, take sides: Sides, use: Use) {
+internal fn Needs.add_comparison(edit self, sides: Sides, use: Use) {
+  spec demands = old @demands + [:pairing(pairing_of(old @slots, sides, use))]
+
+  proved require are_slots(@slots, sides) and use.lies_in(@source)
+
+  claim @demands == demands
+
   @comparisons.get_or_insert(sides, []).push(use)
+  @demands = proof_only(demands)
 }
 
 fn conflict_problem(path: Str, conflict: Conflict) -> Problem {

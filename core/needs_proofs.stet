@@ -13,6 +13,26 @@ internal spec fn Needs.extends(self, before: Needs) -> Bool {
   }
 }
 
+internal spec fn are_slots(slots: [Slot], sides: Sides) -> Bool {
+  Int(sides.left) < slots.size and if sides.right is :slot(id) { Int(id) < slots.size }
+}
+
+internal spec fn pairing_of(slots: [Slot], sides: Sides, use: Use) -> Pairing {
+  Pairing {
+    left: slots.get(Int(sides.left))?.route else :root,
+    right: partner_of(slots, sides.right),
+    span: use.span,
+    included_at: use.included_at,
+  }
+}
+
+internal spec fn partner_of(slots: [Slot], right: Counterpart) -> Partner {
+  match right {
+    :slot(id) => :route(slots.get(Int(id))?.route else :root)
+    :quoted(text) => :quoted(text)
+  }
+}
+
 spec fn can_take(id: SlotId, usage: Usage, step: Step) -> Bool {
   if step is :item { usage.kind() == :list } else { Int(id) == 0 or usage.kind() == :record }
 }
@@ -87,4 +107,16 @@ proof fn follows_slots(needs: Needs, record: Record, route: Route) {
 internal proof fn Needs.child_is_below(self, parent: Route, step: Step) {
   claim @ids.get(:below(parent, step))
     == if @ids.get(parent) is some(id) { @slots[id].children.get(step) } else { none }
+}
+
+internal proof fn Needs.origin_leads_to(self, id: SlotId) {
+  require @has(id)
+
+  claim match @slots[id].origin {
+    none => @slots[id].route == :root
+    some((parent, step)) => parent < id
+      and @slots[id].route == :below(@slots[parent].route, step)
+      and (@slots[parent].route == :root) == (Int(parent) == 0)
+      and (Int(parent) != 0 or step is :field(_))
+  }
 }

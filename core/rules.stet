@@ -6,7 +6,8 @@ import ./problem { Label, Problem }
 import ./shape { Record, Shape }
 import ./span { Span }
 import ./tree {
-  Branch, Comparison, Condition, DataPath, Fragment, Include, Loop, Node, max_nesting, size_through,
+  Branch, Comparison, Condition, DataPath, Fragment, Include, Loop, Node, RightSide, max_nesting,
+  size_through,
 }
 import ./usage { Kind, Role, Use }
 
@@ -16,8 +17,15 @@ internal spec type Route = root | below(Route, Step)
 // A Span whose numbers have no limit.
 internal spec data Spot { start: Int, end: Int, line: Int, column: Int }
 
+pub spec type Demand = use(PathUse) | pairing(Pairing)
+
 // One use of the data at a route.
-pub spec data Demand { route: Route, role: Role, spot: Spot, included_at: Span?, is_guarded: Bool }
+pub spec data PathUse { route: Route, role: Role, spot: Spot, included_at: Span?, is_guarded: Bool }
+
+// One comparison, of either sign. It demands that its sides could be equal, and `span` covers the
+// right one.
+pub spec data Pairing { left: Route, right: Partner, span: Span, included_at: Span? }
+internal spec type Partner = route(Route) | quoted(Text)
 
 // One value at the time of rendering. `origin` is the depth of the loop whose item it's a part of.
 internal spec data Place { route: Route, origin: Int }
@@ -37,7 +45,7 @@ internal spec data Scope {
   depth: Int,
 }
 
-// Every use that a template makes of its data, in the order that it reaches them.
+// Every use and comparison that a template makes of its data, in the order that it reaches them.
 pub spec fn demands_of(tree: [Node]) -> [Demand] { in_nodes(tree, top_scope(tree)) }
 
 internal spec fn top_scope(tree: [Node]) -> Scope {
@@ -112,7 +120,26 @@ internal spec fn in_condition(condition: Condition, scope: Scope) -> [Demand] {
 
 internal spec fn in_comparison(comparison: Comparison, scope: Scope) -> [Demand] {
   in_path(comparison.left, :compared, scope)
-    + if comparison.right is :path(path) { in_path(path, :compared, scope) } else { [] }
+    + in_right_side(comparison.right, scope)
+    + [:pairing(pairing_at(comparison, scope))]
+}
+
+internal spec fn in_right_side(right: RightSide, scope: Scope) -> [Demand] {
+  if right is :path(path) { in_path(path, :compared, scope) } else { [] }
+}
+
+internal spec fn pairing_at(comparison: Comparison, scope: Scope) -> Pairing {
+  left = place_of(comparison.left, scope.variables).route
+  included_at = scope.included_at
+  match comparison.right {
+    :path(path) => Pairing {
+      left,
+      right: :route(place_of(path, scope.variables).route),
+      span: path.span,
+      included_at,
+    }
+    :quoted(quoted) => Pairing { left, right: :quoted(quoted.text), span: quoted.span, included_at }
+  }
 }
 
 internal spec fn in_operands(operands: [Condition], continues_on: Bool, scope: Scope) -> [Demand] {
@@ -130,16 +157,16 @@ internal spec fn in_path_from(path: DataPath, at: Int, role: Role, scope: Scope)
   require 0 <= at < path.names.size
   decreases path.names.size - at
 
-  if at == path.names.size - 1 { return [demand_at(path, at, role, scope)] }
-  [demand_at(path, at, :opened, scope)] + in_path_from(path, at + 1, role, scope)
+  if at == path.names.size - 1 { return [:use(use_at(path, at, role, scope))] }
+  [Demand.use(use_at(path, at, :opened, scope))] + in_path_from(path, at + 1, role, scope)
 }
 
 // The use of the path's names up to and including the one at `at`.
-internal spec fn demand_at(path: DataPath, at: Int, role: Role, scope: Scope) -> Demand {
+internal spec fn use_at(path: DataPath, at: Int, role: Role, scope: Scope) -> PathUse {
   require 0 <= at < path.names.size
 
   place = place_at(path, at, scope.variables)
-  Demand {
+  PathUse {
     route: place.route,
     role,
     spot: Spot { ..spot_of(path.span), end: path.span.start + size_through(path.names, at) },
@@ -282,8 +309,8 @@ internal spec fn spot_of(span: Span) -> Spot {
   Spot { start: span.start, end: span.end, line: span.line, column: span.column }
 }
 
-internal spec fn demand_of(route: Route, use: Use) -> Demand {
-  Demand {
+internal spec fn use_of(route: Route, use: Use) -> PathUse {
+  PathUse {
     route,
     role: use.role,
     spot: spot_of(use.span),
@@ -318,35 +345,45 @@ pub spec fn have_no_conflict(demands: [Demand]) -> Bool {
 
 internal spec fn shows_both(problem: Problem, earlier: Demand, later: Demand) -> Bool {
   are_in_conflict(earlier, later)
+    and earlier is :use(first)
+    and later is :use(second)
     and problem.path is some(path)
-    and path.bytes == spelled(later.route)
+    and path.bytes == spelled(second.route)
     and problem.labels.size == 2
-    and points_at(problem.labels[0], earlier)
-    and points_at(problem.labels[1], later)
+    and points_at(problem.labels[0], first)
+    and points_at(problem.labels[1], second)
 }
 
 internal spec fn are_in_conflict(a: Demand, b: Demand) -> Bool {
-  a.route == b.route and usage.clash(a.role, b.role)
+  a is :use(first)
+    and b is :use(second)
+    and first.route == second.route
+    and usage.clash(first.role, second.role)
 }
 
-internal spec fn points_at(label: Label, demand: Demand) -> Bool {
-  spot_of(label.span) == demand.spot
-    and label.included_at == demand.included_at
-    and label.note == demand.role.note
+internal spec fn points_at(label: Label, use: PathUse) -> Bool {
+  spot_of(label.span) == use.spot
+    and label.included_at == use.included_at
+    and label.note == use.role.note
 }
 
 // The shape has each path that's used. It has no other, apart from the items of its lists.
 pub spec fn is_shape_of(record: Record, demands: [Demand]) -> Bool {
-  every demand in demands { shape_at(record, demand.route) is not none } and every route: Route {
-    if route != :root and shape_at(record, route) is some(shape) { suits(shape, route, demands) }
+  every demand in demands {
+    if demand is :use(use) { shape_at(record, use.route) is not none }
   }
+    and every route: Route {
+      if route != :root and shape_at(record, route) is some(shape) { suits(shape, route, demands) }
+    }
 }
 
 // A path is optional exactly when each of its uses can do without it, and has the kind they need.
 spec fn suits(shape: Shape, route: Route, demands: [Demand]) -> Bool {
-  (route is :below(_, :item) or any demand in demands { demand.route == route })
-    and (shape is :optional(_))
-      == every demand in demands { demand.route != route or survives_absence(demand) }
+  (route is :below(_, :item)
+      or any demand in demands { demand is :use(use) and use.route == route })
+    and (shape is :optional(_)) == every demand in demands {
+      if demand is :use(use) and use.route == route { survives_absence(use) }
+    }
     and (kind_of(shape) == :text)
       == (is_used_as(:printed, route, demands) or is_used_as(:compared, route, demands))
     and (kind_of(shape) == :list) == is_used_as(:looped, route, demands)
@@ -354,11 +391,13 @@ spec fn suits(shape: Shape, route: Route, demands: [Demand]) -> Bool {
 }
 
 spec fn is_used_as(role: Role, route: Route, demands: [Demand]) -> Bool {
-  any demand in demands { demand.route == route and demand.role == role }
+  any demand in demands {
+    demand is :use(use) and use.route == route and use.role == role
+  }
 }
 
-spec fn survives_absence(demand: Demand) -> Bool {
-  demand.is_guarded or demand.role is :tested | :compared | :passed
+spec fn survives_absence(use: PathUse) -> Bool {
+  use.is_guarded or use.role is :tested | :compared | :passed
 }
 
 internal spec fn shape_at(record: Record, route: Route) -> Shape? {
@@ -385,19 +424,83 @@ internal spec fn kind_of(shape: Shape) -> Kind? {
   }
 }
 
+pub spec fn are_served(provided: Record, demands: [Demand]) -> Bool {
+  are_uses_served(provided, demands)
+    and every demand in demands { not is_hopeless(provided, demand) }
+}
+
 // Each use finds its path in what's provided, as the kind that it needs. If the value may be
 // absent, the use can do without it.
-pub spec fn are_served(provided: Record, demands: [Demand]) -> Bool {
+internal spec fn are_uses_served(provided: Record, demands: [Demand]) -> Bool {
   every demand in demands {
-    shape_at(provided, demand.route) is some(shape) and serves(shape, demand)
+    if demand is :use(use) {
+      shape_at(provided, use.route) is some(shape) and serves(shape, use)
+    }
   }
 }
 
-internal spec fn serves(shape: Shape, demand: Demand) -> Bool {
-  (survives_absence(demand) or shape is not :optional(_)) and match demand.role {
+internal spec fn serves(shape: Shape, use: PathUse) -> Bool {
+  (survives_absence(use) or shape is not :optional(_)) and match use.role {
     :printed | :compared => kind_of(shape) == :text
     :looped => kind_of(shape) == :list
     :opened => kind_of(shape) == :record
     :tested | :passed => true
   }
+}
+
+// Both sides are provided as text, or quoted, and no value that they allow would make them equal.
+// An empty value equals nothing.
+internal spec fn is_never_equal(provided: Record, left: Route, right: Partner) -> Bool {
+  shape = shape_at(provided, left) else return false
+  kind_of(shape) == :text and match right {
+    :quoted(text) => text.is_empty() or not allows(shape, text)
+    :route(route) => shape_at(provided, route) is some(other)
+      and kind_of(other) == :text
+      and are_disjoint(shape, other)
+  }
+}
+
+internal spec fn are_disjoint(a: Shape, b: Shape) -> Bool {
+  every value: Text {
+    value.is_empty() or not (allows(a, value) and allows(b, value))
+  }
+}
+
+internal spec fn allows(shape: Shape, value: Text) -> Bool {
+  if present(shape) is :one_of(values) { values.has(value) } else { true }
+}
+
+// Each comparison that can never match is shown by a `never_equal`, and those show nothing else.
+pub spec fn tell_never_equal(problems: [Problem], provided: Record, demands: [Demand]) -> Bool {
+  every demand in demands {
+    if is_hopeless(provided, demand) {
+      any problem in problems { tells_of(problem, demand) }
+    }
+  } and every problem in problems { is_deserved(problem, provided, demands) }
+}
+
+internal spec fn is_hopeless(provided: Record, demand: Demand) -> Bool {
+  demand is :pairing(pairing) and is_never_equal(provided, pairing.left, pairing.right)
+}
+
+internal spec fn tells_of(problem: Problem, demand: Demand) -> Bool {
+  problem.kind == :never_equal
+    and any label in problem.labels { marks(problem.path, label, demand) }
+}
+
+internal spec fn is_deserved(problem: Problem, provided: Record, demands: [Demand]) -> Bool {
+  problem.kind != :never_equal or every label in problem.labels {
+    any demand in demands {
+      is_hopeless(provided, demand) and marks(problem.path, label, demand)
+    }
+  }
+}
+
+// The path is the comparison's left side, and the label covers its right side.
+internal spec fn marks(path: Text?, label: Label, demand: Demand) -> Bool {
+  demand is :pairing(pairing)
+    and path is some(left)
+    and left.bytes == spelled(pairing.left)
+    and label.span == pairing.span
+    and label.included_at == pairing.included_at
 }
