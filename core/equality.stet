@@ -19,7 +19,6 @@ internal fn shapes_of_slots(needs: Needs, provided: Record) -> List<read Shape?>
   for id: SlotId, slot in needs.slots {
     invariant shapes.size == Int(id) and are_shapes_of(needs, provided, shapes)
 
-    proof needs.origin_leads_to(id)
     shape: read Shape? = match slot.origin {
       none => none
       some((parent, :field(name))) if parent == needs.root() => field_of(provided, name)

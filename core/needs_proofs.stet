@@ -108,15 +108,3 @@ internal proof fn Needs.child_is_below(self, parent: Route, step: Step) {
   claim @ids.get(:below(parent, step))
     == if @ids.get(parent) is some(id) { @slots[id].children.get(step) } else { none }
 }
-
-internal proof fn Needs.origin_leads_to(self, id: SlotId) {
-  require @has(id)
-
-  claim match @slots[id].origin {
-    none => @slots[id].route == :root
-    some((parent, step)) => parent < id
-      and @slots[id].route == :below(@slots[parent].route, step)
-      and (@slots[parent].route == :root) == (Int(parent) == 0)
-      and (Int(parent) != 0 or step is :field(_))
-  }
-}
