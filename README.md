@@ -31,7 +31,7 @@ demo/main.stet is a longer example. Build it with `stet build demo/main.stet -o 
 | Call | What it gives |
 |-|-|
 | `analyze(source)` | A Template, with its syntax `tree` (see core/tree.stet) and its `shape`. It fails with a Problem if the template has a mistake of its own. |
-| `template.disagreements(provided)` | A Problem for each path at which the template asks for more than you provide. |
+| `template.disagreements(provided)` | A Problem for each path at which the template asks for more than you provide, and for each comparison that can never match. |
 | `parse(source)` | Just the tree. It doesn't look for conflicts, or limit how includes nest and multiply, so give a renderer the tree from `analyze`. |
 | `Record.parse(notation)` | A shape. You can also build one from the cases of `Shape`. |
 | `problem.explain(source)` | The message, with its first ten places underlined and any others counted. Pass the source that you analyzed, and `max_labels` for another number. |
@@ -49,33 +49,36 @@ For an editor, a Problem has a `kind`, a `message`, the data's `path`, and `labe
 | `wrong_kind` | You provide it, but as something else. |
 | `may_be_absent` | You provide it only sometimes, and a use isn't guarded. |
 | `never_provided` | The template can do without a field, and you never provide it. It would render, but the name is probably misspelled. |
+| `never_equal` | No values that you list could make the sides of a comparison equal. It would render, but a value is probably misspelled. |
 
-The last four are disagreements.
+The last five are disagreements.
 
-Time and memory grow with the source and with what its fragments expand to. So limit its size as you would any upload, and lower `max_included_bytes` to match. With the default, a hostile template of 6 KB took 230 MB. The worst megabytes that we've tried took about a second, or 500 MB. Each disagreement spells out its path, so if customers name the fields that you provide, limit the length of those names too.
+Time and memory grow with the source and with what its fragments expand to. So limit its size as you would any upload, and lower `max_included_bytes` to match. With the default, a hostile template of 6 KB took 230 MB. The worst megabytes that we've tried took about a second, or 500 MB. Each disagreement spells out its path, and a `never_equal` up to ten values of each side. So if customers name the fields or the values that you provide, limit their length too.
 
 ## Templates
 | Write | To |
 |-|-|
 | `{{user.name}}` | Print a value. |
 | `{{#each orders as order}}…{{else}}…{{/each}}` | Loop over a list. The `else` part is for an empty one, and can be left out. |
-| `{{#if a}}…{{else if b}}…{{else}}…{{/if}}` | Choose. A condition has paths, `not`, `and`, `or` and parentheses. |
+| `{{#if a}}…{{else if b}}…{{else}}…{{/if}}` | Choose. A condition has paths, comparisons, `not`, `and`, `or` and parentheses. |
+| `{{#if status == "paid"}}` or `{{#if owner != me}}` | Compare a path with quoted text or another path. That binds tighter than `not`, and doesn't chain. The text isn't empty, has no escapes, can't hold `}}`, and is never sent. |
 | `{{! note }}` or `{{!-- note with {{tags}} --}}` | Comment. One `{{!--` can't hold another. |
 | `{{#fragment address(to)}}…{{/fragment}}` | Define a fragment, anywhere outside a block. It sees its parameters and the data, but no loop variables. |
 | `{{> address(order.to)}}` | Include one. If it has no parameters, leave out the parentheses. |
 | `{{~` or `~}}` | Trim the spaces, tabs and line ends on that side of any tag. Nothing else is trimmed. |
 | `{{"{{"}}` | Print two opening braces. |
 
-A test passes if its value is present, and isn't false or empty. `and` and `or` stop once the answer is known, so `{{#if user and user.nick}}` guards both. A renderer that uses the tree has to do the same, and has to let an absent value be passed to a fragment.
+A test passes if its value is present, and isn't false or empty. `and` and `or` stop once the answer is known, so `{{#if user and user.nick}}` guards both. `==` holds when both sides would print the same bytes, but an absent or empty value equals nothing, not even itself. `!=` holds exactly when `==` doesn't. So both sides are guarded wherever they're known to be equal, and neither is by their differing. A renderer that uses the tree has to do the same, and has to let an absent value be passed to a fragment.
 
 ## Shapes
 | Notation | Meaning |
 |-|-|
 | `text` | Anything printable, including numbers and dates. |
+| `text("paid", "shipped")` | Text, with all the values that it can have, so that comparisons are checked against them. The list can't be empty, or have an empty value or a repeat. To build one, write `Shape.one_of(Set.of(values))`. A template's own shape never lists values. |
 | `flag` | Something that can only be tested, such as a boolean. Where a template needs one, any value will do. |
 | `[text]` | A list. |
 | `{name: text, tags: [text]}` | A record. |
-| `text?` | A value that may be absent. A template's field is optional only if a test for it guards every use. Testing it, or passing it to a fragment, needs no guard. |
+| `text?` | A value that may be absent. A template's field is optional only if a test for it guards every use. Testing it, comparing it, or passing it to a fragment, needs no guard. |
 
 ## What's proved
 These hold for every source and every provided shape, of what `analyze`, `parse` and `disagreements` return.
@@ -86,29 +89,30 @@ These hold for every source and every provided shape, of what `analyze`, `parse`
 - The tree's literals are exactly that text and the text of quoted tags, once each and in order. Which block each is in, and what the other tags are read as, are only tested.
 - It's only tested that a well-formed template is accepted, and that a comment is refused if it runs on into the next one.
 
-**Uses.** core/rules.stet says plainly which uses a tree makes of its data. There a loop variable ends with its loop's body, a guard ends with its branch, and a fragment's only variables are its parameters. A fragment that's never included makes no uses. The package finds exactly those uses, and the rest is proved about them.
-- A use is only called guarded if, whatever the data, the conditions that lead to it mean that a test of that same value has passed.
-- The shape has each path that's used, with the kind that its uses need, and no other path but the items of its lists. A path is optional exactly when each of its uses is guarded, is a test, or only passes the value to a fragment.
+**Uses.** core/rules.stet says plainly which uses and comparisons a tree makes of its data. A compared path is used as text. There a loop variable ends with its loop's body, a guard ends with its branch, and a fragment's only variables are its parameters. A fragment that's never included makes no uses. The package finds exactly those uses, and the rest is proved about them.
+- A use is only called guarded if, whatever the data, the conditions that lead to it mean that the same value is present and would pass a test. So finding that two sides differ guards neither.
+- The shape has each path that's used, with the kind that its uses need, and no other path but the items of its lists. A path is optional exactly when each of its uses is guarded, is a test or a comparison, or only passes the value to a fragment.
 - `analyze` never accepts a template that uses one path as two of text, a list and a record. A conflict names such a path, and points at two uses that clash. A template that parses is otherwise only refused as `bad_fragment`, `too_deep` or `too_large`. That it deserves one of those three is only tested.
-- There's no disagreement exactly when each use finds its path provided, as the kind that it needs, and can do without the value if that may be absent.
+- A `never_equal` points at a comparison exactly when both its sides are provided as text, or quoted, and no values that are allowed could make them equal. Its path is the left side, and its label covers the right.
+- There's no disagreement exactly when there's no such comparison, and each use finds its path provided, as the kind that it needs, and can do without the value if that may be absent.
 
 **Places**
-- Each span in the tree or in a problem covers whole characters of the source, and has the right line and column. So `explain` accepts each problem with its own source. A path's span is where its names are written. Which place a problem other than a conflict points at is only tested.
+- Each span in the tree or in a problem covers whole characters of the source, and has the right line and column. So `explain` accepts each problem with its own source. A path's span is where its names are written. Which place a problem other than a conflict or a `never_equal` points at is only tested, and so is where the spans of a sign and of quoted text are.
 
 **Crashes and hangs**
 - Every loop and recursion ends.
 - No index, slice, sum or contract in the package's own code can fail, apart from a 64-bit counter or the limit of 2³² paths. This doesn't cover memory, the stack, time, or the inside of the libraries that it calls.
 
-`stet add` counts without these proofs, so it still reports 29 unproved guards and 9 loops, which the claims rule out. Your program proves them again when it adds the package, which takes about half a minute.
+`stet add` counts without these proofs, so it still reports 31 unproved guards and 9 loops, which the claims rule out. Your program proves them again when it adds the package, which took a minute and a half on four cores.
 
 ## What's checked at run time
 - `explain` panics if the problem's spans don't fit the source that you pass. If they happen to fit another source, it underlines the wrong text. A program with its own `must only panic explicitly` has to test `problem.labels.all(label => label.is_within(source))` before the call, since Stet doesn't prove that from this package's claims.
 - The three calls of `panic` that `stet add` reports are one assumption: that the graph library returns a real cycle when fragments include each other. That's tested on every way that three fragments can.
 
 ## What's only tested
-- **Parsing** of tags and blocks, by examples and by generated templates whose tree is known. The same goes for the notation of shapes, and examples check the messages and the limits.
-- **Disagreements' kinds, paths, order and labels,** against a plain model (tests/model.tests). It also checks the shape, and which conflict comes first.
-- **That an accepted template renders,** even with `never_provided` let through. A strict renderer runs generated templates on generated data. Those have nested fragments, and conditions of several operands.
-- **Time, stack and the size of an explanation,** by hostile megabyte templates and the deepest nesting that's allowed (test/large.stet).
+- **Parsing** of tags, comparisons and blocks, by examples and by generated templates whose tree is known. The same goes for the notation of shapes, and examples check the messages and the limits.
+- **Disagreements' order, and the kinds, paths and labels of all but `never_equal`,** against a plain model (tests/model.tests). It also checks that there's one `never_equal` for each two sides, that a template's own shape lists no values, and which conflict comes first.
+- **That an accepted template renders,** even with `never_provided` and `never_equal` let through. A strict renderer runs generated templates on generated data. Those have nested fragments, comparisons, and conditions of several operands.
+- **Time, stack and the size of an explanation,** by hostile megabyte templates, long lists of values and the deepest nesting that's allowed (test/large.stet).
 
 After changing a proof, also run slow/as_dependency.sh, which checks that it holds in a program that imports the package.
