@@ -1,18 +1,17 @@
 # Notes
 
 ## Open questions
-- **What does a built list of values mean, if the notation would refuse it?** We take it at its word.
-  An empty value in it equals nothing. So a list with no other value is `never_equal` to anything,
-  even to text with no list.
-- **Should the notation have escapes?** We say no, as in a template's quoted text. So a value with a
-  `"` in it can only be listed by building the shape. It's compared properly, but a shape that has
-  one, or an empty list or value, doesn't print as notation that reads back.
+- **Should a fallback also cover an absent record on the way to its value?** We say no. The ticket says
+  that such a tag brings no `may_be_absent`, but `{{customer.nick or "there"}}` uses `customer` with no
+  test, just as the `{{#if customer.nick}}` that it replaces does. So by rules 2 and 5 `customer` stays
+  required, and it's `may_be_absent` if it's provided as optional.
 
 ## Rules that must always hold
 1. My literal text comes through byte for byte. Only whitespace beside a trim mark is removed.
 2. A field is called optional only if each of my uses of it is a test, or is guarded by a test of that
    same value. A comparison is a test, but finding that two sides differ never guards either. Passing
-   a value to a fragment needs no guard, since what the fragment does with it decides.
+   a value to a fragment needs no guard, since what the fragment does with it decides. A fallback
+   guards the value that its own tag prints, and no other use.
 3. If I loop over a path, and also print it or compare it, I get an error that shows me both uses.
 4. A loop variable stands for an item of its list inside its loop, and nowhere else.
 5. If I'm told of no disagreement, my template finds all that it needs in the data that's provided.
@@ -20,6 +19,7 @@
 7. Nothing that a customer types crashes or hangs the program that checks it.
 8. I'm told `never_equal` exactly when both sides of my comparison are provided as text, or quoted,
    and no values that are allowed could make them equal.
+9. My fallback reaches the renderer byte for byte, whatever trim marks its tag has.
 
 ## Other rules
 - A template with several mistakes of its own is told of one at a time. Disagreements come all at
@@ -33,13 +33,21 @@
 - A `never_equal` message names both sides, with the first ten values of each list and a count of the
   rest. Characters that are unsafe to print are replaced there, as in an excerpt.
 - A `never_provided` message only speaks of a test if the path has a plain one. Otherwise it says that
-  the value equals nothing if it's compared, or else that it's passed to a fragment.
+  the value equals nothing if it's compared, or else that its fallback is always printed if it has
+  one, or else that it's passed to a fragment. A value that another use needs is `missing` instead.
+- A built list of values is taken at its word, even if the notation would refuse it. An empty value in
+  it equals nothing, so a list with no other value is `never_equal` even to text with no list.
+- The notation has no escapes, so a value with a `"` in it can only be listed by building the shape.
+  A shape that has one, or an empty list or value, doesn't print as notation that reads back.
 - A conflict shows the first use that gave the path a kind, and the first that clashes with it. So if
   a path is printed, compared and then looped over, it shows the printing and the loop.
 - A fragment that's never included isn't checked for conflicts or disagreements.
-- `{{#if user.nick}}` and `{{#if user.nick == "Al"}}` aren't tests for `user`, which stays required.
+- `{{#if user.nick}}`, `{{#if user.nick == "Al"}}` and `{{user.nick or "you"}}` aren't tests for `user`,
+  which stays required.
 - A single `=`, single quotes, a bare number, or quoted text on the left of a comparison is a `syntax`
   mistake whose message says how to write it.
+- A fallback that isn't in double quotes is a `syntax` mistake whose message says to use them. A second
+  fallback is a `syntax` mistake too.
 - A name has ASCII letters, digits, `_` and `-`, and begins with a letter or `_`. The words `and`, `as`,
   `else`, `not` and `or` can only be names after a dot.
 - A loop variable or a parameter hides a field or an outer variable of the same name. A loop's `else`
