@@ -21,6 +21,7 @@ import ./core/tree
 pub type Node = tree.Node
 pub type Literal = tree.Literal
 pub type Variable = tree.Variable
+pub type Fallback = tree.Fallback
 pub type Comment = tree.Comment
 pub type Loop = tree.Loop
 pub type Choice = tree.Choice

@@ -6,8 +6,8 @@ import ./names { eat_name, is_at_name, name_bytes }
 import ./problem { Problem }
 import ./span { Locator, Span }
 import ./tree {
-  Comment, Comparison, Condition, DataPath, Include, Literal, Node, Quoted, RightSide, Sign,
-  Variable, max_nesting,
+  Comment, Comparison, Condition, DataPath, Fallback, Include, Literal, Node, Quoted, RightSide,
+  Sign, Variable, max_nesting,
 }
 
 const keywords = ["and", "as", "else", "not", "or"]
@@ -76,7 +76,22 @@ fn TagReader.token(edit self) -> Token {
     return :divider(if @eat_keyword("if") { :otherwise_if(@condition(0)) } else { :otherwise })
   }
 
-  :node(:variable(Variable { path: @path(), tag: @tag }))
+  path = @path()
+  :node(:variable(Variable { path, tag: @tag, fallback: @fallback() }))
+}
+
+fn TagReader.fallback(edit self) -> Fallback? fails Problem {
+  // `eat_keyword` alone would let a tag end with a form feed, since it skips those too.
+  @skip_spaces()
+  if not (is_at_name(@input) and @eat_keyword("or")) { return none }
+  if not @eat(`"`) {
+    fail @expected(`a fallback in double quotes, as in a or "none"`)
+  }
+
+  opening_quote = @span_from(@position() - 1)
+  text: Text = @input.eat_until('"')
+  if not @input.eat(`"`) { fail @expected("a closing quote") }
+  Fallback { text, span: Span { ..opening_quote, end: @position() } }
 }
 
 fn TagReader.block(edit self) -> Block {

@@ -18,7 +18,12 @@ pub type Node =
 // Text to send as it is. It's never empty, and its span leaves out what was trimmed.
 pub data Literal { text: Text, span: Span }
 
-pub data Variable { path: DataPath, tag: Span }
+pub data Variable { path: DataPath, tag: Span, fallback: Fallback? = none }
+
+// Text to send in place of a value that's absent or empty. It may be empty itself, and its span
+// includes the quotes.
+pub data Fallback { text: Text, span: Span }
+
 pub data Comment { text: Text, tag: Span }
 
 // `otherwise` is for an empty list, and doesn't see the variable. `tag` is the opening tag.

@@ -7,6 +7,7 @@ fn outline(nodes: [Node]) -> Text {
     .map(node => match node {
       :literal(literal) => "'{literal.text}'"
       :variable(variable) => variable.path.names.join(".")
+        + (variable.fallback.map(fallback => "?'{fallback.text}'") else "")
       :comment(comment) => "comment({comment.text})"
       :each(each) => "each({each.list.names.join(".")} as {each.variable}: {outline(each.body)} | {outline(each.otherwise)})"
       :choice(choice) => {
@@ -173,6 +174,47 @@ test "a comparison's quoted text isn't empty, and ends inside its tag" {
 
 test "a value that's compared with nothing is no condition" {
   expect refused_condition(each(`"x"`, `1`)) == "syntax at 1:7: expected a name"
+}
+
+test "a printed value may have a fallback, whose place includes its quotes" {
+  source = `Hi {{nick or "there"}}!`
+  expect parsed(source) == "'Hi ' nick?'there' '!'"
+  expect parse(source)[1] is :variable(variable)
+    and variable.fallback?.span == Span { start: 13, end: 20, line: 1, column: 14 }
+  expect parse(`{{a.b or` + "\n" + ` "é" }}`)[0] is :variable(variable)
+    and variable.fallback?.span == Span { start: 10, end: 14, line: 2, column: 2 }
+  expect parsed(`{{order.or or "or"}}`) == "order.or?'or'"
+}
+
+test "a fallback is never trimmed, has no escapes, and may be empty" {
+  expect parsed(`a {{~ note or " n/a é " ~}} b`) == "'a' note?' n/a é ' 'b'"
+  expect parsed(`{{note or"{{"}}`) == `note?'{{'`
+  expect parsed(`{{note or "\"}}`) == `note?'\'`
+  expect parsed(`{{note or ""}}{{note}}`) == "note?'' note"
+}
+
+fn refused_tag(inside: Str) -> Text {
+  _ = parse(tag(inside)) catch problem { return "{problem.kind.name} at {problem}" }
+  "accepted"
+}
+
+test "a fallback is one text in double quotes, which ends inside its tag" {
+  expect refused_tag(each(`a or b`, `a or 0`, `a or 'x'`, `a or -1`, `a or “x”`))
+    == `syntax at 1:8: expected a fallback in double quotes, as in a or "none"`
+  expect refused_tag(`a or`)
+    == `syntax at 1:7: expected a fallback in double quotes, as in a or "none"`
+  expect refused_tag(each(`a or "x`, `a or "x}}"`, `a or "x~`))
+    == "syntax at 1:10: expected a closing quote"
+  expect refused_tag(each(`a or "x" or "y"`, `a or "x" or b`, `a or "x" "y"`))
+    == "syntax at 1:12: expected the end of the tag"
+}
+
+test "only a printed path can have a fallback, and only after an or" {
+  expect refused_tag(`"x" or "y"`) == "syntax at 1:7: expected the end of the tag"
+  expect refused_condition(`a or "x"`) == "syntax at 1:12: expected a name"
+  expect refused_tag(`> f(a or "x")`) == "syntax at 1:9: expected a comma or a closing parenthesis"
+  expect refused_tag(each(`a "x"`, `a order "x"`, "a \u{c}"))
+    == "syntax at 1:5: expected the end of the tag"
 }
 
 test "a name may begin with a keyword, and a field may be one" {

@@ -52,6 +52,24 @@ test "text is kept exactly, apart from trimming, around every kind of tag" (
   expect literals(parse(source + last)) == expected.filter(text => not text.is_empty())
 }
 
+test "a fallback is kept exactly, whatever marks its tag has" (stretch: Stretch, typed: Text) {
+  // A fallback can't hold a quote, or two closing braces in a row.
+  text = stretch.scraps
+    .map(scrap => scrap.text)
+    .join(each("", typed))
+    .replace(`"`, "'")
+    .replace("}", "}.")
+  padding = each("", " \r\n")
+  inside = ["", "a or", "\"{text}\"", ""].join(padding)
+  source = ` {{` + mark(stretch.trims_before) + inside + mark(stretch.trims_after) + "}} "
+  [fallback] = parse(source).filter_map(node => {
+    if node is :variable(variable) { variable.fallback } else { none }
+  }) else panic("it has one tag")
+
+  expect fallback.text == text and is_placed(fallback.span, source)
+  expect source[fallback.span.start..fallback.span.end] == "\"{text}\""
+}
+
 fn mark(is_wanted: Bool) -> Str {
   if is_wanted { "~" } else { "" }
 }
@@ -118,6 +136,8 @@ const pieces = [
   "fragment ",
   `{{a}}`,
   `{{a.b}}`,
+  `{{a or "`,
+  `"}}`,
   `{{#if a}}`,
   `{{/if}}`,
   `{{#each a as b}}`,
