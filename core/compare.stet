@@ -161,6 +161,8 @@ fn Mismatch.finding(self, take path: Text, usage: Usage, offer: Offer?) -> Findi
       "{path} is never provided, so a test for it always fails"
     } else if usage.uses.any(use => use.role is :compared) {
       "{path} is never provided, so it never equals anything"
+    } else if usage.uses.any(use => use.role is :defaulted) {
+      "{path} is never provided, so its fallback is always printed"
     } else {
       "{path} is passed to a fragment, but is never provided"
     }
@@ -197,12 +199,12 @@ fn Mismatch.is_caused_by(self, use: Use) -> Bool {
 fn noun(kind: Kind?) -> Str { kind?.noun else "a flag" }
 
 spec fn survives_absence(use: Use) -> Bool {
-  use.is_guarded or use.role is :tested | :compared | :passed
+  use.is_guarded or use.role is :defaulted | :tested | :compared | :passed
 }
 
 spec fn is_safe(use: Use, offer: Offer) -> Bool {
   (survives_absence(use) or not offer.is_optional) and match use.role {
-    :printed | :compared => offer.kind == :text
+    :printed | :defaulted | :compared => offer.kind == :text
     :looped => offer.kind == :list
     :opened => offer.kind == :record
     :tested | :passed => true

@@ -74,7 +74,10 @@ fn Walker.walk(edit self, nodes: [Node], scope: ProofOnly<Scope>) fails Problem 
 
     match node {
       :literal(_) | :comment(_) | :fragment(_) => {}
-      :variable(variable) => _ = @use_path(variable.path, :printed, scope)
+      :variable(variable) => {
+        role: Role = if variable.fallback is none { :printed } else { :defaulted }
+        _ = @use_path(variable.path, role, scope)
+      }
       :each(each) => @walk_loop(each, scope)
       :choice(choice) => @walk_choice(choice, scope)
       :include(include) => @walk_include(include, scope)

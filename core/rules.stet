@@ -64,7 +64,8 @@ internal spec fn in_node(node: Node, scope: Scope) -> [Demand] {
 
   match node {
     :literal(_) | :comment(_) | :fragment(_) => []
-    :variable(variable) => in_path(variable.path, :printed, scope)
+    :variable(variable) =>
+      in_path(variable.path, if variable.fallback is none { :printed } else { :defaulted }, scope)
     :each(each) => in_loop(each, scope)
     :choice(choice) => in_branches(choice.branches, choice.otherwise, scope)
     :include(include) => in_include(include, scope)
@@ -385,7 +386,9 @@ spec fn suits(shape: Shape, route: Route, demands: [Demand]) -> Bool {
       if demand is :use(use) and use.route == route { survives_absence(use) }
     }
     and (kind_of(shape) == :text)
-      == (is_used_as(:printed, route, demands) or is_used_as(:compared, route, demands))
+      == (is_used_as(:printed, route, demands)
+        or is_used_as(:defaulted, route, demands)
+        or is_used_as(:compared, route, demands))
     and (kind_of(shape) == :list) == is_used_as(:looped, route, demands)
     and (kind_of(shape) == :record) == is_used_as(:opened, route, demands)
 }
@@ -397,7 +400,7 @@ spec fn is_used_as(role: Role, route: Route, demands: [Demand]) -> Bool {
 }
 
 spec fn survives_absence(use: PathUse) -> Bool {
-  use.is_guarded or use.role is :tested | :compared | :passed
+  use.is_guarded or use.role is :defaulted | :tested | :compared | :passed
 }
 
 internal spec fn shape_at(record: Record, route: Route) -> Shape? {
@@ -441,7 +444,7 @@ internal spec fn are_uses_served(provided: Record, demands: [Demand]) -> Bool {
 
 internal spec fn serves(shape: Shape, use: PathUse) -> Bool {
   (survives_absence(use) or shape is not :optional(_)) and match use.role {
-    :printed | :compared => kind_of(shape) == :text
+    :printed | :defaulted | :compared => kind_of(shape) == :text
     :looped => kind_of(shape) == :list
     :opened => kind_of(shape) == :record
     :tested | :passed => true

@@ -9,9 +9,11 @@ pub table Kind | noun: Str {
   record       | "a record"
 }
 
-// In "{{a.b}}", a is opened and a.b is printed. A role with no kind accepts any value.
+// In "{{a.b}}", a is opened and a.b is printed. If the tag has a fallback, a.b is defaulted
+// instead. A role with no kind accepts any value.
 pub table Role | kind: Kind? | needs_guard: Bool | note: Str {
   printed      | :text       | true              | "printed as text"
+  defaulted    | :text       | false             | "printed as text"
   looped       | :list       | true              | "looped over as a list"
   opened       | :record     | true              | "used as a record"
   compared     | :text       | false             | "compared as text"
@@ -64,7 +66,7 @@ pub fn Usage.add(edit self, use: Use) fails Conflict {
 
 // Returns none if a value of any kind will do.
 pub fn Usage.kind(self) -> Kind? {
-  claim (result == :text) == @uses.any(use => use.role is :printed | :compared)
+  claim (result == :text) == @uses.any(use => use.role is :printed | :defaulted | :compared)
   claim (result == :list) == @uses.any(use => use.role is :looped)
   claim (result == :record) == @uses.any(use => use.role is :opened)
 
@@ -72,7 +74,9 @@ pub fn Usage.kind(self) -> Kind? {
 }
 
 pub fn Usage.is_optional(self) -> Bool {
-  claim result == every use in @uses { use.is_guarded or use.role is :tested | :compared | :passed }
+  claim result == every use in @uses {
+    use.is_guarded or use.role is :defaulted | :tested | :compared | :passed
+  }
 
   not @uses.any(use => use.needs_value())
 }
@@ -80,9 +84,9 @@ pub fn Usage.is_optional(self) -> Bool {
 // This is written without the table of roles, so that it checks the table too.
 pub spec fn clash(a: Role, b: Role) -> Bool {
   match a {
-    :printed | :compared => b is :looped | :opened
-    :looped => b is :printed | :compared | :opened
-    :opened => b is :printed | :compared | :looped
+    :printed | :defaulted | :compared => b is :looped | :opened
+    :looped => b is :printed | :defaulted | :compared | :opened
+    :opened => b is :printed | :defaulted | :compared | :looped
     :tested | :passed => false
   }
 }

@@ -9,13 +9,14 @@ import templateshape {
 import ./samples { sample_template, sample_values, vary_fields }
 
 // The kind is "flag" for a use that accepts anything.
-table Role | kind: Str | note: Str {
-  printed  | "text"    | "printed as text"
-  looped   | "list"    | "looped over as a list"
-  opened   | "record"  | "used as a record"
-  compared | "text"    | "compared as text"
-  tested   | "flag"    | "tested"
-  passed   | "flag"    | "passed to a fragment"
+table Role  | kind: Str | note: Str {
+  printed   | "text"    | "printed as text"
+  defaulted | "text"    | "printed as text"
+  looped    | "list"    | "looped over as a list"
+  opened    | "record"  | "used as a record"
+  compared  | "text"    | "compared as text"
+  tested    | "flag"    | "tested"
+  passed    | "flag"    | "passed to a fragment"
 }
 
 data Use { path: Text, kind: Text, is_safe: Bool, label: Label }
@@ -77,7 +78,7 @@ fn Model.note(edit self, path: DataPath, last_role: Role, scope: Scope) {
     @uses.push(Use {
       path: without_loops,
       kind: role.kind,
-      is_safe: role.kind == "flag" or role is :compared or scope.guards.has(value),
+      is_safe: role.kind == "flag" or role is :compared | :defaulted or scope.guards.has(value),
       label: Label { span, note: role.note, included_at: scope.includes.first() },
     })
   }
@@ -117,7 +118,11 @@ fn Model.walk(edit self, nodes: [Node], scope: Scope) {
     var inner = copy scope
     match node {
       :literal(_) | :comment(_) | :fragment(_) => {}
-      :variable(variable) => @note(variable.path, :printed, scope)
+      :variable(variable) => @note(
+        variable.path,
+        if variable.fallback is not none { :defaulted } else { :printed },
+        scope,
+      )
       :each(each) => {
         @note(each.list, :looped, scope)
         @loops += 1

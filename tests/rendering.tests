@@ -72,8 +72,10 @@ fn Renderer.run(self, nodes: [Node], variables: Map<Text, Data>) {
   for node in nodes {
     match node {
       :literal(_) | :comment(_) | :fragment(_) => {}
-      :variable(variable) => if @look_up(variable.path, variables) is not :text(_) {
-        fail broken(variable.path)
+      :variable(variable) => match @look_up(variable.path, variables) {
+        :text(_) => {}
+        :absent if variable.fallback is not none => {}
+        else => fail broken(variable.path)
       }
       :each(each) => {
         :list(items) = @look_up(each.list, variables) else fail broken(each.list)
@@ -127,6 +129,7 @@ test "the renderer notices data that's absent or of the wrong kind" {
   source = each(
     `{{b}}`,
     `{{a.b}}`,
+    `{{b.c or "x"}}`,
     `{{#each a as b}}{{/each}}`,
     `{{#if b.c}}{{/if}}`,
     `{{#if a == b.c}}{{/if}}`,
@@ -166,8 +169,8 @@ test "a template renders on any provided data that it doesn't disagree with" (se
   }
 }
 
-test "the samples have conflicts and optional fields, so the tests above aren't empty" {
-  var conflicts = 0, optional = 0
+test "the samples have conflicts, optional fields and fallbacks, so the tests above aren't empty" {
+  var conflicts = 0, optional = 0, fallbacks = 0
   for seed in 0..200 {
     template = analyze(sample_template(u64(seed))) catch _ {
       conflicts += 1
@@ -175,7 +178,8 @@ test "the samples have conflicts and optional fields, so the tests above aren't 
     }
 
     if "{template.shape}".contains("text?") { optional += 1 }
+    if sample_template(u64(seed)).contains(` or "`) { fallbacks += 1 }
   }
 
-  expect 10 <= conflicts <= 100 and optional >= 20
+  expect 10 <= conflicts <= 100 and optional >= 20 and fallbacks >= 20
 }

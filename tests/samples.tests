@@ -91,7 +91,7 @@ fn Writer.nodes(edit self, depth: Int) -> Text {
 fn Writer.node(edit self, depth: Int) -> Text {
   match @rng.below(if depth == 0 { 2 } else { 7 }) {
     0 if not @fragments.is_empty() => @include()
-    0 | 1 => tag(@path("t"))
+    0 | 1 => tag(@path("t") + @pick(["", "", "", "", ` or "z"`, ` or ""`]))
     2 | 3 => {
       opening = tag("#each {@path("l")} as {@pick(["x", "y"])}")
       opening + @nodes(depth - 1) + @otherwise(depth - 1) + tag("/each")
