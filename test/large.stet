@@ -100,6 +100,17 @@ fn run_comparisons() {
   )
 }
 
+fn run_fallbacks() {
+  run("many fallbacks on one line", tag(`a or ""`).repeat(90_000), "1")
+  run(
+    "many paths with fallbacks",
+    names(60_000).map(name => tag(name + ` or "-"`)).join(""),
+    "60000",
+  )
+  run("a long fallback", tag("a or \"{"é}".repeat(333_000)}\""), "0", `{a: text?}`)
+  run("an unclosed fallback", tag("a or \"{"é}".repeat(333_000)} "), "syntax")
+}
+
 fn main() {
   many = names(100_000)
   run("one path on one line", tag("a").repeat(200_000), "1")
@@ -140,4 +151,5 @@ fn main() {
   run("an unclosed comment", `{{!-- ` + "}".repeat(1_000_000), "syntax")
   run("a comment full of braces", `{{!-- ` + `{`.repeat(1_000_000) + "--}}", "0")
   run_comparisons()
+  run_fallbacks()
 }
