@@ -57,14 +57,25 @@ internal fn read_tag(source: Str, tag: Tag, edit locator: Locator) -> (Token, Sp
   input = scan.new(source[tag.inside.start..tag.inside.end])
   var reader = TagReader { input, offset: tag.inside.start, tag: span, locator }
   token = reader.token()
+  spec token_end = reader.position()
+  prove reader.tag == span and reader.locator.source == source.bytes
+  prove if tree.has_no_quote(source, token_end, tag.range.end) { token.lies_in(source) }
   reader.skip_spaces()
+  prove tree.has_no_quote(source, token_end, reader.position())
   if not reader.input.is_at_end() { fail reader.expected("the end of the tag") }
+  prove tree.has_no_quote(source, tag.inside.end, tag.range.end)
+  prove tree.has_no_quote(source, token_end, tag.range.end)
   (token, span)
 }
 
 fn TagReader.token(edit self) -> Token {
+  proved require @offset + @input.text.size <= @tag.end
+
   claim if succeeds { is_text_of(result, old @input.rest) }
-  claim if succeeds { result.lies_in(@locator.source) }
+  claim if succeeds and (result is not :node(:variable(_)) or @has_read_all_quotes()) {
+    result.lies_in(@locator.source)
+  }
+
   claim if fails Problem(problem) { problem.lies_in(@locator.source) }
 
   if @eat("!") { return :node(:comment(@comment())) }
@@ -76,20 +87,45 @@ fn TagReader.token(edit self) -> Token {
     return :divider(if @eat_keyword("if") { :otherwise_if(@condition(0)) } else { :otherwise })
   }
 
+  :node(:variable(@variable()))
+}
+
+fn TagReader.variable(edit self) -> Variable fails Problem {
+  proved require @offset + @input.text.size <= @tag.end
+
+  claim if succeeds and @has_read_all_quotes() { Node.variable(result).lies_in(@locator.source) }
+  claim if fails Problem(problem) { problem.lies_in(@locator.source) }
+
   path = @path()
-  :node(:variable(Variable { path, tag: @tag, fallback: @fallback() }))
+  Variable { path, tag: @tag, fallback: @fallback() }
 }
 
 fn TagReader.fallback(edit self) -> Fallback? fails Problem {
-  // `eat_keyword` alone would let a tag end with a form feed, since it skips those too.
+  claim if succeeds {
+    tree.is_fallback_in(result, @locator.source, (old self).position(), @position())
+  }
+
+  claim if fails Problem(problem) { problem.lies_in(@locator.source) }
+
+  // `eat_keyword` would let a tag end with a form feed, since it skips those too.
   @skip_spaces()
-  if not (is_at_name(@input) and @eat_keyword("or")) { return none }
-  if not @eat(`"`) {
+  prove tree.has_no_quote(@locator.source, (old self).position(), @position())
+  var ahead = @input
+  if eat_name(edit ahead) != "or" { return none }
+  @input = ahead
+  prove tree.has_no_quote(@locator.source, (old self).position(), @position())
+  spec after_or = @position()
+  @skip_spaces()
+  prove tree.has_no_quote(@locator.source, after_or, @position())
+  prove tree.has_no_quote(@locator.source, (old self).position(), @position())
+  if not @input.eat(`"`) {
     fail @expected(`a fallback in double quotes, as in a or "none"`)
   }
 
+  prove tree.has_no_quote(@locator.source, (old self).position(), @position() - 1)
   opening_quote = @span_from(@position() - 1)
   text: Text = @input.eat_until('"')
+  prove tree.has_no_quote(@locator.source, opening_quote.end, @position())
   if not @input.eat(`"`) { fail @expected("a closing quote") }
   Fallback { text, span: Span { ..opening_quote, end: @position() } }
 }
@@ -293,6 +329,7 @@ fn TagReader.quoted(edit self) -> Literal {
 
 fn TagReader.path(edit self) -> DataPath {
   claim @input.remaining() <= old @input.remaining()
+  claim if succeeds { result.span.end == @position() }
   claim if succeeds { result.lies_in(@locator.source) }
   claim if fails Problem(problem) { problem.lies_in(@locator.source) }
 
@@ -350,6 +387,10 @@ fn TagReader.expected(edit self, what: Str) -> Problem {
 
   size = @input.peek().map(next => next.utf8_size()) else 1
   problem.at(@locator.span(@position(), @position() + size), :syntax, "expected {what}")
+}
+
+spec fn TagReader.has_read_all_quotes(self) -> Bool {
+  tree.has_no_quote(@locator.source, @position(), @tag.end)
 }
 
 // The text of a tag such as {{"text"}}. Any other tag has none.

@@ -83,7 +83,7 @@ pub spec fn texts_of_branches(branches: [Branch]) -> [[u8]] {
   branches.flat_map(branch => texts_of(branch.body))
 }
 
-// Each tag and each path in the nodes has a true place in this source.
+// Each tag, path and fallback in the nodes has a true place in this source.
 pub spec fn lie_in(nodes: [Node], source: [u8]) -> Bool {
   every node in nodes { node.lies_in(source) }
 }
@@ -91,7 +91,9 @@ pub spec fn lie_in(nodes: [Node], source: [u8]) -> Bool {
 pub spec fn Node.lies_in(self, source: [u8]) -> Bool {
   match self {
     :literal(literal) => literal.span.lies_in(source)
-    :variable(variable) => variable.tag.lies_in(source) and variable.path.lies_in(source)
+    :variable(variable) => variable.tag.lies_in(source)
+      and variable.path.lies_in(source)
+      and is_fallback_in(variable.fallback, source, variable.path.span.end, variable.tag.end)
     :comment(comment) => comment.tag.lies_in(source)
     :each(each) => each.tag.lies_in(source)
       and each.list.lies_in(source)
@@ -103,6 +105,24 @@ pub spec fn Node.lies_in(self, source: [u8]) -> Bool {
     :include(include) =>
       include.tag.lies_in(source) and include.arguments.all(path => path.lies_in(source))
   }
+}
+
+// If this stretch of the source has any quotes, it has two, and the fallback is all that's between
+// them. Otherwise there's no fallback.
+pub spec fn is_fallback_in(found: Fallback?, source: [u8], from: Int, to: Int) -> Bool {
+  fallback = found else return has_no_quote(source, from, to)
+  span = fallback.span
+  span.lies_in(source)
+    and from <= span.start
+    and span.end <= to
+    and source[span.start..span.end] == ['"'] + fallback.text.bytes + ['"']
+    and has_no_quote(source, from, span.start)
+    and has_no_quote(source, span.start + 1, span.end - 1)
+    and has_no_quote(source, span.end, to)
+}
+
+pub spec fn has_no_quote(source: [u8], from: Int, to: Int) -> Bool {
+  every at in from..to { source.get(at) != '"' }
 }
 
 pub spec fn Branch.lies_in(self, source: [u8]) -> Bool {
