@@ -109,23 +109,18 @@ fn TagReader.fallback(edit self) -> Fallback? fails Problem {
 
   // `eat_keyword` would let a tag end with a form feed, since it skips those too.
   @skip_spaces()
-  prove tree.has_no_quote(@locator.source, (old self).position(), @position())
   var ahead = @input
   if eat_name(edit ahead) != "or" { return none }
   @input = ahead
-  prove tree.has_no_quote(@locator.source, (old self).position(), @position())
   spec after_or = @position()
   @skip_spaces()
   prove tree.has_no_quote(@locator.source, after_or, @position())
-  prove tree.has_no_quote(@locator.source, (old self).position(), @position())
   if not @input.eat(`"`) {
     fail @expected(`a fallback in double quotes, as in a or "none"`)
   }
 
-  prove tree.has_no_quote(@locator.source, (old self).position(), @position() - 1)
   opening_quote = @span_from(@position() - 1)
   text: Text = @input.eat_until('"')
-  prove tree.has_no_quote(@locator.source, opening_quote.end, @position())
   if not @input.eat(`"`) { fail @expected("a closing quote") }
   Fallback { text, span: Span { ..opening_quote, end: @position() } }
 }
