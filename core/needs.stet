@@ -236,6 +236,18 @@ pub fn Needs.shape(self) -> Record {
 
   record = @record_of(@root())
   prove every route: Route { @matches_at(record, route) } by { follows_slots(self, record, route) }
+
+  // Without this step, a program that imports the package can't find the proof.
+  prove every route: Route {
+    if route != :root and rules.shape_at(record, route) is some(shape) {
+      rules.suits(shape, route, @demands)
+    }
+  } by {
+    if route != :root and rules.shape_at(record, route) is some(found) {
+      suits_demands(self, route, found)
+    }
+  }
+
   record
 }
 

@@ -104,6 +104,14 @@ proof fn follows_slots(needs: Needs, record: Record, route: Route) {
   }
 }
 
+// A slot has the uses that are demanded at its route, so its shape suits them.
+proof fn suits_demands(needs: Needs, route: Route, shape: Shape) {
+  require needs.is_settled() and route != :root
+  require needs.ids.get(route) is some(id) and needs.has_shape(id, shape)
+
+  claim rules.suits(shape, route, needs.demands)
+}
+
 internal proof fn Needs.child_is_below(self, parent: Route, step: Step) {
   claim @ids.get(:below(parent, step))
     == if @ids.get(parent) is some(id) { @slots[id].children.get(step) } else { none }

@@ -379,18 +379,21 @@ pub spec fn is_shape_of(record: Record, demands: [Demand]) -> Bool {
 }
 
 // A path is optional exactly when each of its uses can do without it, and has the kind they need.
-spec fn suits(shape: Shape, route: Route, demands: [Demand]) -> Bool {
+internal spec fn suits(shape: Shape, route: Route, demands: [Demand]) -> Bool {
   (route is :below(_, :item)
       or any demand in demands { demand is :use(use) and use.route == route })
     and (shape is :optional(_)) == every demand in demands {
       if demand is :use(use) and use.route == route { survives_absence(use) }
     }
-    and (kind_of(shape) == :text)
-      == (is_used_as(:printed, route, demands)
-        or is_used_as(:defaulted, route, demands)
-        or is_used_as(:compared, route, demands))
+    and (kind_of(shape) == :text) == is_used_as_text(route, demands)
     and (kind_of(shape) == :list) == is_used_as(:looped, route, demands)
     and (kind_of(shape) == :record) == is_used_as(:opened, route, demands)
+}
+
+spec fn is_used_as_text(route: Route, demands: [Demand]) -> Bool {
+  any demand in demands {
+    demand is :use(use) and use.route == route and use.role is :printed | :defaulted | :compared
+  }
 }
 
 spec fn is_used_as(role: Role, route: Route, demands: [Demand]) -> Bool {
