@@ -59,6 +59,7 @@ Time and memory grow with the source and with what its fragments expand to. So l
 | Write | To |
 |-|-|
 | `{{user.name}}` | Print a value. |
+| `{{user.nick or "there"}}` | Print a value, or a fallback if it's absent or empty. The text may be empty, has no escapes, can't hold `}}`, and is never trimmed. It doesn't cover an absent `user`. |
 | `{{#each orders as order}}…{{else}}…{{/each}}` | Loop over a list. The `else` part is for an empty one, and can be left out. |
 | `{{#if a}}…{{else if b}}…{{else}}…{{/if}}` | Choose. A condition has paths, comparisons, `not`, `and`, `or` and parentheses. |
 | `{{#if status == "paid"}}` or `{{#if owner != me}}` | Compare a path with quoted text or another path. That binds tighter than `not`, and doesn't chain. The text isn't empty, has no escapes, can't hold `}}`, and is never sent. |
@@ -68,7 +69,7 @@ Time and memory grow with the source and with what its fragments expand to. So l
 | `{{~` or `~}}` | Trim the spaces, tabs and line ends on that side of any tag. Nothing else is trimmed. |
 | `{{"{{"}}` | Print two opening braces. |
 
-A test passes if its value is present, and isn't false or empty. `and` and `or` stop once the answer is known, so `{{#if user and user.nick}}` guards both. `==` holds when both sides would print the same bytes, but an absent or empty value equals nothing, not even itself. `!=` holds exactly when `==` doesn't. So both sides are guarded wherever they're known to be equal, and neither is by their differing. A renderer that uses the tree has to do the same, and has to let an absent value be passed to a fragment.
+A test passes if its value is present, and isn't false or empty. `and` and `or` stop once the answer is known, so `{{#if user and user.nick}}` guards both. `==` holds when both sides would print the same bytes, but an absent or empty value equals nothing, not even itself. `!=` holds exactly when `==` doesn't. So both sides are guarded wherever they're known to be equal, and neither is by their differing. A renderer that uses the tree has to do the same, to let an absent value be passed to a fragment, and to print a Variable's `fallback`, if it has one, in place of an absent or empty value.
 
 ## Shapes
 | Notation | Meaning |
@@ -78,7 +79,7 @@ A test passes if its value is present, and isn't false or empty. `and` and `or` 
 | `flag` | Something that can only be tested, such as a boolean. Where a template needs one, any value will do. |
 | `[text]` | A list. |
 | `{name: text, tags: [text]}` | A record. |
-| `text?` | A value that may be absent. A template's field is optional only if a test for it guards every use. Testing it, comparing it, or passing it to a fragment, needs no guard. |
+| `text?` | A value that may be absent. A template's field is optional only if a test for it guards every use. Testing it, comparing it, printing it with a fallback, or passing it to a fragment, needs no guard. |
 
 ## What's proved
 These hold for every source and every provided shape, of what `analyze`, `parse` and `disagreements` return.
@@ -87,17 +88,18 @@ These hold for every source and every provided shape, of what `analyze`, `parse`
 - No `{{` is passed over as literal text, and a tag ends at the first `}}` that can close it.
 - Of the text between two tags, nothing is dropped but whitespace beside a trim mark, and a mark drops all of that.
 - The tree's literals are exactly that text and the text of quoted tags, once each and in order. Which block each is in, and what the other tags are read as, are only tested.
+- A printing tag in the tree has a fallback exactly when there are quotes after its path. There are then just two, the fallback is all the bytes between them, whatever trim marks the tag has, and its span runs from one through the other.
 - It's only tested that a well-formed template is accepted, and that a comment is refused if it runs on into the next one.
 
-**Uses.** core/rules.stet says plainly which uses and comparisons a tree makes of its data. A compared path is used as text. There a loop variable ends with its loop's body, a guard ends with its branch, and a fragment's only variables are its parameters. A fragment that's never included makes no uses. The package finds exactly those uses, and the rest is proved about them.
+**Uses.** core/rules.stet says plainly which uses and comparisons a tree makes of its data. A path that's compared, or printed with a fallback, is used as text. There a loop variable ends with its loop's body, a guard ends with its branch, and a fragment's only variables are its parameters. A fragment that's never included makes no uses. The package finds exactly those uses, and the rest is proved about them.
 - A use is only called guarded if, whatever the data, the conditions that lead to it mean that the same value is present and would pass a test. So finding that two sides differ guards neither.
-- The shape has each path that's used, with the kind that its uses need, and no other path but the items of its lists. A path is optional exactly when each of its uses is guarded, is a test or a comparison, or only passes the value to a fragment.
+- The shape has each path that's used, with the kind that its uses need, and no other path but the items of its lists. A path is optional exactly when each of its uses is guarded, is a test or a comparison, has a fallback, or only passes the value to a fragment.
 - `analyze` never accepts a template that uses one path as two of text, a list and a record. A conflict names such a path, and points at two uses that clash. A template that parses is otherwise only refused as `bad_fragment`, `too_deep` or `too_large`. That it deserves one of those three is only tested.
 - A `never_equal` points at a comparison exactly when both its sides are provided as text, or quoted, and no values that are allowed could make them equal. Its path is the left side, and its label covers the right.
 - There's no disagreement exactly when there's no such comparison, and each use finds its path provided, as the kind that it needs, and can do without the value if that may be absent.
 
 **Places**
-- Each span in the tree or in a problem covers whole characters of the source, and has the right line and column. So `explain` accepts each problem with its own source. A path's span is where its names are written. Which place a problem other than a conflict or a `never_equal` points at is only tested, and so is where the spans of a sign and of quoted text are.
+- Each span in the tree or in a problem covers whole characters of the source, and has the right line and column. So `explain` accepts each problem with its own source. A path's span is where its names are written. Which place a problem other than a conflict or a `never_equal` points at is only tested, and so is where the spans of a sign and of a comparison's quoted text are.
 
 **Crashes and hangs**
 - Every loop and recursion ends.
@@ -112,7 +114,7 @@ These hold for every source and every provided shape, of what `analyze`, `parse`
 ## What's only tested
 - **Parsing** of tags, comparisons and blocks, by examples and by generated templates whose tree is known. The same goes for the notation of shapes, and examples check the messages and the limits.
 - **Disagreements' order, and the kinds, paths and labels of all but `never_equal`,** against a plain model (tests/model.tests). It also checks that there's one `never_equal` for each two sides, that a template's own shape lists no values, and which conflict comes first.
-- **That an accepted template renders,** even with `never_provided` and `never_equal` let through. A strict renderer runs generated templates on generated data. Those have nested fragments, comparisons, and conditions of several operands.
+- **That an accepted template renders,** even with `never_provided` and `never_equal` let through. A strict renderer runs generated templates on generated data. Those have nested fragments, comparisons, fallbacks, and conditions of several operands.
 - **Time, stack and the size of an explanation,** by hostile megabyte templates, long lists of values and the deepest nesting that's allowed (test/large.stet).
 
 After changing a proof, also run slow/as_dependency.sh, which checks that it holds in a program that imports the package.
