@@ -53,7 +53,7 @@ For an editor, a Problem has a `kind`, a `message`, the data's `path`, and `labe
 
 The last five are disagreements.
 
-Time and memory grow with the source and with what its fragments expand to. So limit its size as you would any upload, and lower `max_included_bytes` to match. With the default, a hostile template of 6 KB took 230 MB. The worst megabytes that we've tried took about a second, or 500 MB. Each disagreement spells out its path, and a `never_equal` up to ten values of each side. So if customers name the fields or the values that you provide, limit their length too.
+Time and memory grow with the source and with what its fragments expand to. So limit its size as you would any upload, and lower `max_included_bytes` to match. With the default, a hostile template of 6 KB took 230 MB. Most hostile megabytes take at most two or three seconds, or 500 MB. But through a known bug, a fragment with a long name and many includes takes far more, such as 1.6 GB for 200 KB (see REVIEWS.md). Each disagreement spells out its path, and a `never_equal` up to ten values of each side. So if customers name the fields or the values that you provide, limit their length too.
 
 ## Templates
 | Write | To |
@@ -87,25 +87,30 @@ These hold for every source and every provided shape, of what `analyze`, `parse`
 **Text**
 - No `{{` is passed over as literal text, and a tag ends at the first `}}` that can close it.
 - Of the text between two tags, nothing is dropped but whitespace beside a trim mark, and a mark drops all of that.
-- The tree's literals are exactly that text and the text of quoted tags, once each and in order. Which block each is in, and what the other tags are read as, are only tested.
-- A printing tag in the tree has a fallback exactly when there are quotes after its path. There are then just two, the fallback is all the bytes between them, whatever trim marks the tag has, and its span runs from one through the other.
-- It's only tested that a well-formed template is accepted, and that a comment is refused if it runs on into the next one.
+- The tree's literals are exactly that text and the text of quoted tags, once each and in order.
+- A fallback reaches the renderer byte for byte, whatever trim marks its tag has. It's proved that each fallback in the tree is all the bytes between a pair of double quotes after its path, and that its span covers both quotes. That none is left out of the tree is only tested.
 
-**Uses.** core/rules.stet says plainly which uses and comparisons a tree makes of its data. A path that's compared, or printed with a fallback, is used as text. There a loop variable ends with its loop's body, a guard ends with its branch, and a fragment's only variables are its parameters. A fragment that's never included makes no uses. The package finds exactly those uses, and the rest is proved about them.
-- A use is only called guarded if, whatever the data, the conditions that lead to it mean that the same value is present and would pass a test. So finding that two sides differ guards neither.
-- The shape has each path that's used, with the kind that its uses need, and no other path but the items of its lists. A path is optional exactly when each of its uses is guarded, is a test or a comparison, has a fallback, or only passes the value to a fragment.
-- `analyze` never accepts a template that uses one path as two of text, a list and a record. A conflict names such a path, and points at two uses that clash. A template that parses is otherwise only refused as `bad_fragment`, `too_deep` or `too_large`. That it deserves one of those three is only tested.
-- A `never_equal` points at a comparison exactly when both its sides are provided as text, or quoted, and no values that are allowed could make them equal. Its path is the left side, and its label covers the right.
-- There's no disagreement exactly when there's no such comparison, and each use finds its path provided, as the kind that it needs, and can do without the value if that may be absent.
+The rest of parsing is only tested: that a well-formed template is accepted, what each tag is read as, which block each part is in, and that a comment is refused if it runs on into the next one.
+
+**Uses.** These are proved of the tree, so they rely on that parsing. core/rules.stet says which uses a tree makes of its data, and the package finds exactly those.
+- Printing or comparing a path uses it as text, and `user.nick` also uses `user` as a record. A loop variable ends with its loop's body, and a guard ends with its branch. A fragment's only variables are its parameters, and one that's never included makes no uses.
+- A use only counts as guarded if, whatever the data, the conditions that lead to it mean that its value would pass a test. So finding that two sides differ guards neither. Some safe uses don't count, since each condition is judged alone. Inside `{{#if a or b}}`, the `else` of an `{{#if a}}` doesn't guard `b`.
+- The shape has each path that's used, with the kind that its uses need, and no other path but the items of its lists.
+- A path is optional exactly when each of its uses can do without it. Such a use counts as guarded, is a test or a comparison, has a fallback, or only passes the value to a fragment.
+- `analyze` never accepts a template that uses one path as two of text, a list and a record. A conflict names such a path, and points at two uses that clash.
+- Any other refusal of a template that parses is `bad_fragment`, `too_deep` or `too_large`. That it deserves one of those is only tested.
+- You get a `never_equal` for a comparison exactly when both its sides are provided as text, or quoted, and no values that are allowed could make them equal. Its path is the left side, and its label covers the right.
+- There's no disagreement exactly when there's no such comparison, every path that's used is provided as the kind that's needed, and each use of a value that may be absent can do without it.
 
 **Places**
-- Each span in the tree or in a problem covers whole characters of the source, and has the right line and column. So `explain` accepts each problem with its own source. A path's span is where its names are written. Which place a problem other than a conflict or a `never_equal` points at is only tested, and so is where the spans of a sign and of a comparison's quoted text are.
+- Each span in the tree or in a problem covers whole characters of the source, and has the right line and column for its start. So `explain` accepts each problem with its own source.
+- A path's span is where its names are written, and a fallback, a conflict and a `never_equal` point where this page says above. That any other span covers the right text is only tested. That includes those of tags and literals, and of all other problems.
 
 **Crashes and hangs**
 - Every loop and recursion ends.
 - No index, slice, sum or contract in the package's own code can fail, apart from a 64-bit counter or the limit of 2³² paths. This doesn't cover memory, the stack, time, or the inside of the libraries that it calls.
 
-`stet add` counts without these proofs, so it still reports 31 unproved guards and 9 loops, which the claims rule out. Your program proves them again when it adds the package, which took a minute and a half on four cores.
+`stet add` counts without these proofs, so it still reports 31 unproved guards and 9 loops. Your program repeats the proofs that rule those out, which takes about two minutes on four cores.
 
 ## What's checked at run time
 - `explain` panics if the problem's spans don't fit the source that you pass. If they happen to fit another source, it underlines the wrong text. A program with its own `must only panic explicitly` has to test `problem.labels.all(label => label.is_within(source))` before the call, since Stet doesn't prove that from this package's claims.
