@@ -53,7 +53,7 @@ For an editor, a Problem has a `kind`, a `message`, the data's `path`, and `labe
 
 The last five are disagreements.
 
-Time and memory grow with the source and with what its fragments expand to. So limit its size as you would any upload, and lower `max_included_bytes` to match. With the default, a hostile template of 6 KB took 230 MB. Most hostile megabytes take at most two or three seconds, or 500 MB. But through a known bug, a fragment with a long name and many includes takes far more, such as 1.6 GB for 200 KB (see REVIEWS.md). Each disagreement spells out its path, and a `never_equal` up to ten values of each side. So if customers name the fields or the values that you provide, limit their length too.
+Time and memory grow with the source and with what its fragments expand to. So limit its size as you would any upload, and lower `max_included_bytes` to match. With the default, a hostile template of 6 KB took 230 MB. Most hostile megabytes take at most two or three seconds, or 500 MB. Each disagreement spells out its path, and a `never_equal` up to ten values of each side. So if customers name the fields or the values that you provide, limit their length too.
 
 ## Templates
 | Write | To |
@@ -121,5 +121,6 @@ The rest of parsing is only tested: that a well-formed template is accepted, wha
 - **Disagreements' order, and the kinds, paths and labels of all but `never_equal`,** against a plain model (tests/model.tests). It also checks that there's one `never_equal` for each two sides, that a template's own shape lists no values, and which conflict comes first.
 - **That an accepted template renders,** even with `never_provided` and `never_equal` let through. A strict renderer runs generated templates on generated data. Those have nested fragments, comparisons, fallbacks, and conditions of several operands.
 - **Time, stack and the size of an explanation,** by hostile megabyte templates, long lists of values and the deepest nesting that's allowed (test/large.stet).
+- **That a long name costs no more than its own length,** in time or memory, by many tags of each kind under each kind of name (test/long_names.stet).
 
 After changing a proof, also run slow/as_dependency.sh, which checks that it holds in a program that imports the package.

@@ -70,24 +70,28 @@ fn check_for_cycles(by_name: ByName) fails Problem {
     }
   }
 
-  var edges = List<(Text, Text)>()
-  for name, fragment in by_name {
-    for include in includes_in(fragment.body) { edges.push((name, include.name)) }
+  // The graph is of positions, since a long name would be copied for each include under it.
+  fragments = by_name.values()
+  var edges = List<(Int, Int)>()
+  for from, fragment in fragments {
+    for include in includes_in(fragment.body) {
+      if by_name.position(include.name) is some(to) { edges.push((from, to)) }
+    }
   }
 
-  names: List<Text> = by_name.map((name, _) => copy name)
-  :cycle(cycle) = graph.dependency_order(names, edges) else return
+  positions = List.filled_by(fragments.size, i => i)
+  :cycle(found) = graph.dependency_order(positions, edges) else return
+  cycle = found.map(position => fragments.get(position) else not_a_cycle())
   if cycle.is_empty() { not_a_cycle() }
 
   var labels = List<Label>()
-  for i, name in cycle {
-    next = cycle[(i + 1) % cycle.size]
-    includes = includes_in(by_name.get(name)?.body else not_a_cycle())
-    include = includes.first_where(each => each.name == next) else not_a_cycle()
-    labels.push(Label { span: include.tag, note: "\"{name}\" includes \"{next}\"" })
+  for i, fragment in cycle {
+    next = cycle[(i + 1) % cycle.size].name
+    include = includes_in(fragment.body).first_where(each => each.name == next) else not_a_cycle()
+    labels.push(Label { span: include.tag, note: "\"{fragment.name}\" includes \"{next}\"" })
   }
 
-  fail Problem { kind: :bad_fragment, message: "\"{cycle[0]}\" includes itself", labels }
+  fail Problem { kind: :bad_fragment, message: "\"{cycle[0].name}\" includes itself", labels }
 }
 
 // The graph library has no claims, so this can't be proved to be out of reach.
