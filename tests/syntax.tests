@@ -1,5 +1,5 @@
 import random { Rng }
-import templateshape { Condition, Node, Span, parse }
+import templateshape { Condition, Node, Problem, Span, parse }
 
 // Writes a tree compactly, without its spans.
 fn outline(nodes: [Node]) -> Text {
@@ -108,6 +108,23 @@ test "a long comment can't swallow the text up to the next comment, or leak its 
 test "a long comment may hold short comments, and braces that open no comment" {
   text = each(` {{! a }} {{b}} `, ` {{ opens a tag `, `!-- <!-- a --> `, `--- {!-- `)
   expect parsed(`{{!--` + text + "--}}") == "comment({text})"
+}
+
+test "a comment opens inside a long one even if a brace comes just before it" {
+  source = each(
+    `A{{!-- {{{!-- note --}} "key": "secret"} --}}B`,
+    `A{{!-- open }} Hi {{name}} {{{!-- note --}}B`,
+    `A{{!-- {{{! note --}} x --}}B`,
+    `A{{!-- {{{{{~!-- note --}} x --}}B`,
+  )
+
+  expect parsed(source) == "1:2: this comment isn't closed by --}} before the next one opens"
+  expect parse(source) fails Problem { kind: :syntax, .. }
+}
+
+test "a long comment may hold three braces that leave no comment open" {
+  text = each(` {{{a}}} `, ` {{{! note }} x `)
+  expect parsed(`A{{!--` + text + "--}}B") == "'A' comment({text}) 'B'"
 }
 
 test "loops and conditions nest, and may have an else" {
