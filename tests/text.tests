@@ -92,6 +92,8 @@ table Part       | source: Str              | sent: Str {
 
 fn written(parts: [Part]) -> Text { parts.map(part => part.source).join("") }
 
+fn Part.can_nest(self) -> Bool { self is :text | :variable | :quoted | :comment }
+
 test "what's commented out is never sent, and the rest is never lost without a refusal" (
   before: List<Part>,
   hidden: List<Part>,
@@ -100,13 +102,41 @@ test "what's commented out is never sent, and the rest is never lost without a r
   ending = each("--}}", "--~}}", "}}", "-- }}", "-}}", "--}", "")
   source = written(before) + `{{!-- ` + written(hidden) + " " + ending + written(after)
   nodes = parse(source) catch problem {
-    can_nest = hidden.all(part => part is :text | :variable | :quoted | :comment)
+    can_nest = hidden.all(part => part.can_nest())
     expect problem.kind == :syntax and not (can_nest and ending is "--}}" | "--~}}")
     expect problem.labels[0].span.start == written(before).size
     return
   }
 
   expect literals(nodes).join("") == (before + after).map(part => part.sent).join("")
+}
+
+table Stray | text: Str {
+  opening   | `{`
+  closing   | "} "
+  tilde     | "~"
+  space     | " "
+}
+
+// A part, after some strays and then a run of opening braces.
+data Crowded { strays: List<Stray>, braces: Int where 0 <= it <= 5, part: Part }
+
+test "a long comment hides all its parts or is refused, whatever stands before each" (
+  hidden: List<Crowded>,
+) {
+  var source = `A{{!-- `
+  for crowded in hidden {
+    source += crowded.strays.map(stray => stray.text).join("") + `{`.repeat(crowded.braces)
+    source += crowded.part.source
+  }
+
+  can_nest = hidden.all(crowded => crowded.part.can_nest())
+  nodes = parse(source + " --}}B") catch problem {
+    expect not can_nest and problem.kind == :syntax and problem.labels[0].span.start == 1
+    return
+  }
+
+  expect can_nest and literals(nodes) == ["A", "B"]
 }
 
 const pieces = [
