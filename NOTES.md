@@ -55,7 +55,8 @@
 - A list whose items are never used needs `[flag?]`, which any list satisfies.
 - Every branch counts toward the shape, even one that could never be taken.
 - A `{{! … }}` comment with `{{` in it is refused, since it would swallow a tag or leak its own end.
-  So is a `{{!-- … --}}` comment in which another comment opens and isn't closed. A short comment
-  ends at its first `}}`, so `{{! {"a":{"b":1}} }}` sends ` }}`.
+  So is a `{{!-- … --}}` comment in which another comment opens and isn't closed, however many
+  braces come before that one. A short comment ends at its first `}}`, so `{{! {"a":{"b":1}} }}`
+  sends ` }}`.
 - A backslash escapes nothing, `{{{a}}}` is refused, and a tag alone on a line leaves its line end.
 - Lines end at LF, and columns count characters from 1.

@@ -306,10 +306,13 @@ fn leaves_comment_open(text: Str) -> Bool {
   has_tag_starting(text, "!--") or has_tag_starting(last_stretch, "!")
 }
 
+// Any run of two or more braces opens a tag.
 fn has_tag_starting(text: Str, symbol: Str) -> Bool {
   after_braces = text.cut_text(`{{`).1 else return false
-  after_braces.split_text(`{{`)
-    .any(inside => inside.trim_prefix("~").trim_start_chars(whitespace).starts_with(symbol))
+  after_braces.split_text(`{{`).any(rest => {
+    inside = rest.trim_start_chars(`{`).trim_prefix("~")
+    inside.trim_start_chars(whitespace).starts_with(symbol)
+  })
 }
 
 // Reads what follows an opening quote. Quotes are how a template prints two opening braces.
