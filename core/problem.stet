@@ -18,8 +18,9 @@ pub type ProblemKind =
   | never_equal
 
 // A place that a problem points at, and what the template does there. For a use inside a
-// fragment, `included_at` is the tag outside all fragments that leads to it.
-pub data Label { span: Span, note: Text = "", included_at: Span? = none }
+// fragment, `included_at` is the tag outside all fragments that leads to it. If the use begins with
+// a parameter, `passed_at` is the argument that its value comes from, unless that's in that tag.
+pub data Label { span: Span, note: Text = "", included_at: Span? = none, passed_at: Span? = none }
 
 pub fn Label.is_within(self, source: Str) -> Bool {
   @span.is_within(source) and (@included_at.map(tag => tag.is_within(source)) else true)

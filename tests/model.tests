@@ -24,10 +24,13 @@ data Use { path: Text, kind: Text, is_safe: Bool, label: Label }
 // `right` is a path, or text in its quotes. It's reached once there have been `after` uses.
 data Compared { left: Text, right: Text, label: Label, after: Int }
 
+// An include that's being followed, and the argument of each parameter that no loop hides.
+data Call { tag: Span, arguments: Map<Text, DataPath> }
+
 data Scope {
   variables: Map<Text, Text> = Map(),
   guards: List<Text> = [],
-  includes: List<Span> = [],
+  includes: List<Call> = [],
 }
 
 type Model {
@@ -41,6 +44,22 @@ type Model {
 
 fn Scope.value(self, names: [Text]) -> Text {
   ([@variables.get(names[0]) else ".{names[0]}"] + names[1..]).join(".")
+}
+
+// Goes outward from a use, one include at a time. `depth` counts the includes around `reached`.
+fn Scope.passed_at(self, path: DataPath) -> Span? {
+  var reached = copy path, depth = @includes.size
+  while @includes.get(depth - 1)?.arguments.get(reached.names[0]) is some(argument) {
+    reached = argument
+    depth -= 1
+    if reached.names.size > 1 { break }
+  }
+
+  if 0 < depth < @includes.size { reached.span } else { none }
+}
+
+fn Scope.label(self, span: Span, note: Str, followed: DataPath) -> Label {
+  Label { span, note, included_at: @includes.first()?.tag, passed_at: @passed_at(followed) }
 }
 
 fn Scope.given(self, condition: Condition, outcome: Bool) -> Scope {
@@ -79,7 +98,7 @@ fn Model.note(edit self, path: DataPath, last_role: Role, scope: Scope) {
       path: without_loops,
       kind: role.kind,
       is_safe: role.kind == "flag" or role is :compared | :defaulted or scope.guards.has(value),
-      label: Label { span, note: role.note, included_at: scope.includes.first() },
+      label: scope.label(span, role.note, path),
     })
   }
 }
@@ -98,7 +117,7 @@ fn Model.test(edit self, condition: Condition, outer: Scope) {
         }
       }
 
-      label = Label { span, note: "compared as text", included_at: outer.includes.first() }
+      label = outer.label(span, "compared as text", comparison.left)
       @comparisons.push(Compared { left, right, label, after: @uses.size })
     }
     :negated(inner) => @test(inner, outer)
@@ -127,6 +146,7 @@ fn Model.walk(edit self, nodes: [Node], scope: Scope) {
         @note(each.list, :looped, scope)
         @loops += 1
         inner.variables[each.variable] = "{scope.value(each.list.names)}[{@loops}]"
+        if edit inner.includes.last() is some(call) { call.arguments.swap_remove(each.variable) }
         @walk(each.body, inner)
         @walk(each.otherwise, scope)
       }
@@ -141,14 +161,16 @@ fn Model.walk(edit self, nodes: [Node], scope: Scope) {
       }
       :include(include) => for definition in copy @tree {
         if definition is :fragment(fragment) and fragment.name == include.name {
-          inner.includes.push(include.tag)
-          @most_includes = max(@most_includes, inner.includes.size)
+          var call = Call { tag: include.tag, arguments: Map() }
           inner.variables = Map()
           for i, argument in include.arguments {
             @note(argument, :passed, scope)
             inner.variables[fragment.parameters[i]] = scope.value(argument.names)
+            call.arguments[fragment.parameters[i]] = argument
           }
 
+          inner.includes.push(call)
+          @most_includes = max(@most_includes, inner.includes.size)
           @walk(fragment.body, inner)
         }
       }
@@ -315,6 +337,34 @@ test "the disagreements, their order and their labels are those of the plain mod
   }
 }
 
+// Whether one of the label's places spells the last name of the problem's path. An item has no
+// name.
+fn names_its_value(label: Label, path: Str, source: Str) -> Bool {
+  name = path.cut_last('.').1 else path
+  name.ends_with("[]") or [some(label.span), label.passed_at, label.included_at].any(place => {
+    place is some(span) and source[span.start..span.end].split_in(punctuation).has(name)
+  })
+}
+
+const punctuation = ascii_set(`{}>(), .`)
+
+// This doesn't use the model, so it would notice if the rule that they share hid the cause.
+test "wherever a value is said to go wrong, a place that names it is shown" (seed: u64) {
+  source = sample_template(seed)
+  problems: List<Problem> = {
+    template = analyze(source)
+    provided_shapes(template.shape, seed).flat_map(provided => template.disagreements(provided))
+  } catch conflict {
+    [conflict]
+  }
+
+  // A never_equal points at its right side, and its path is the left.
+  for problem in problems.filter(problem => problem.kind != :never_equal) {
+    path = problem.path else panic("it's about the data")
+    expect problem.labels.all(label => names_its_value(label, path, source))
+  }
+}
+
 test "the samples have each kind of disagreement" {
   var counts = Map<ProblemKind, Int>()
   for seed in 0..30 {
@@ -329,12 +379,15 @@ test "the samples have each kind of disagreement" {
 }
 
 test "the samples have wide conditions, and fragments that are reached through others" {
-  var wide = 0, nested = 0
+  var wide = 0, nested = 0, passing = 0, comparing = 0
   for seed in 0..200 {
     model = model_of(sample_template(u64(seed)))
     if model.most_operands >= 4 { wide += 1 }
     if model.most_includes >= 3 { nested += 1 }
+    if model.uses.any(use => use.label.passed_at is not none) { passing += 1 }
+    if model.comparisons.any(compared => compared.label.passed_at is not none) { comparing += 1 }
   }
 
   expect wide >= 50 and nested >= 20
+  expect passing >= 30 and comparing >= 10
 }
