@@ -26,7 +26,11 @@
   once, and none is reported below a path that's missing or of the wrong kind.
 - Disagreements, and the uses that each shows, come in the order that the template reaches them. An
   include's arguments come first, and then its fragment, wherever that's defined. A use in a
-  fragment is shown once for each outermost include that leads to it.
+  fragment is shown once for each outermost include that leads to it, and each argument that's shown
+  as "passed here".
+- Passing a parameter on is a use that begins with it, so that has a "passed here" too. A loop variable
+  has none, even if it hides a parameter or its list is one. Nor has a `too_deep`, or a `never_equal`
+  in which only the right side is a parameter.
 - A comparison is reached just after both its sides. It has one `never_equal` for each left path and
   right side, whatever the sign, so `a == b` and `b == a` have one each. That may come beside
   `may_be_absent`, and each include is judged by its own arguments.

@@ -34,9 +34,9 @@ demo/main.stet is a longer example. Build it with `stet build demo/main.stet -o 
 | `template.disagreements(provided)` | A Problem for each path at which the template asks for more than you provide, and for each comparison that can never match. |
 | `parse(source)` | Just the tree. It doesn't look for conflicts, or limit how includes nest and multiply, so give a renderer the tree from `analyze`. |
 | `Record.parse(notation)` | A shape. You can also build one from the cases of `Shape`. |
-| `problem.explain(source)` | The message, with its first ten places underlined and any others counted. Pass the source that you analyzed, and `max_labels` for another number. |
+| `problem.explain(source)` | The message, with the places of its first ten labels underlined, and any other labels counted. Pass the source that you analyzed, and `max_labels` for another number. |
 
-For an editor, a Problem has a `kind`, a `message`, the data's `path`, and `labels` with byte offsets, lines and columns.
+For an editor, a Problem has a `kind`, a `message`, the data's `path`, and `labels` with byte offsets, lines and columns. A label inside a fragment also has `included_at`, the outermost include that leads there. If its use begins with a parameter, that's followed to its argument, and on outward for as long as the argument is just a parameter. If that ends inside a fragment, the label has the argument as `passed_at`, and `explain` notes it "passed here". A `never_equal` follows its left side.
 
 | Kind | What's wrong |
 |-|-|
@@ -53,7 +53,7 @@ For an editor, a Problem has a `kind`, a `message`, the data's `path`, and `labe
 
 The last five are disagreements.
 
-Time and memory grow with the source and with what its fragments expand to. So limit its size as you would any upload, and lower `max_included_bytes` to match. With the default, a hostile template of 6 KB took 230 MB. Most hostile megabytes take at most two or three seconds, or 500 MB. Each disagreement spells out its path, and a `never_equal` up to ten values of each side. So if customers name the fields or the values that you provide, limit their length too.
+Time and memory grow with the source and with what its fragments expand to. So limit its size as you would any upload, and lower `max_included_bytes` to match. With the default, a hostile template of 4 KB took 270 MB. Most hostile megabytes take at most two or three seconds, or 600 MB. Each disagreement spells out its path, and a `never_equal` up to ten values of each side. So if customers name the fields or the values that you provide, limit their length too.
 
 ## Templates
 | Write | To |
@@ -104,7 +104,7 @@ The rest of parsing is only tested: that a well-formed template is accepted, wha
 
 **Places**
 - Each span in the tree or in a problem covers whole characters of the source, and has the right line and column for its start. So `explain` accepts each problem with its own source.
-- A path's span is where its names are written, and a fallback, a conflict and a `never_equal` point where this page says above. That any other span covers the right text is only tested. That includes those of tags and literals, and of all other problems.
+- A path's span is where its names are written, and a fallback, a conflict and a `never_equal` point at the text and the uses that this section says above. That any other span covers the right text is only tested. That includes those of tags and literals, every `passed_at`, and those of all other problems.
 
 **Crashes and hangs**
 - Every loop and recursion ends.
@@ -118,7 +118,7 @@ The rest of parsing is only tested: that a well-formed template is accepted, wha
 
 ## What's only tested
 - **Parsing** of tags, comparisons and blocks, by examples and by generated templates whose tree is known. The same goes for the notation of shapes, and examples check the messages and the limits.
-- **Disagreements' order, and the kinds, paths and labels of all but `never_equal`,** against a plain model (tests/model.tests). It also checks that there's one `never_equal` for each two sides, that a template's own shape lists no values, and which conflict comes first.
+- **Disagreements' order, and the kinds, paths and labels of all but `never_equal`,** against a plain model (tests/model.tests). It also checks that there's one `never_equal` for each two sides, that a template's own shape lists no values, which conflict comes first, and which argument each label has. Another test checks that each label of a conflict or of those disagreements has a place that names its value, unless that's a list's item.
 - **That an accepted template renders,** even with `never_provided` and `never_equal` let through. A strict renderer runs generated templates on generated data. Those have nested fragments, comparisons, fallbacks, and conditions of several operands.
 - **Time, stack and the size of an explanation,** by hostile megabyte templates, long lists of values and the deepest nesting that's allowed (test/large.stet).
 - **That a long name costs no more than its own length,** in time or memory, by many tags of each kind under each kind of name (test/long_names.stet).

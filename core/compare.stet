@@ -176,7 +176,8 @@ fn Mismatch.finding(self, take path: Text, usage: Usage, offer: Offer?) -> Findi
   Finding { problem: Problem { kind: @kind, message, labels, path }, first_use: causes[0].number }
 }
 
-// A fragment that another includes twice has each of its uses twice, but they're shown once.
+// A fragment that another includes twice has each of its uses twice, but they're shown once unless
+// their arguments differ.
 fn labels_of(uses: [Use]) -> List<Label> {
   claim result.is_empty() == uses.is_empty()
   claim every label in result {

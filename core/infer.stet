@@ -17,14 +17,17 @@ import ./tree {
 }
 import ./usage { Role, Use }
 
+// What a variable stands for. Only a parameter can have a `passed_at`, which is as in a Label.
+data Binding { value: Value, is_parameter: Bool, passed_at: Span? = none }
+
 type Walker {
   fragments: read Fragments,
   max_included_bytes: Size,
   needs: Needs,
   included_bytes: Size = 0,
   included_at: Span? = none,
-  depth: Int = 0,                       // Counts the blocks and includes around this point.
-  variables: Map<Text, Value> = Map(),  // Any other name is a field of the root.
+  depth: Int = 0,                         // Counts the blocks and includes around this point.
+  variables: Map<Text, Binding> = Map(),  // Any other name is a field of the root.
   uses_seen: Int = 0,
   guarded: Set<Value> = Set(),    // The values whose tests have passed on the way here.
   guard_order: List<Value> = [],  // The same values, so that the newest can be dropped.
@@ -131,13 +134,13 @@ fn Walker.walk_include(edit self, include: Include, scope: ProofOnly<Scope>) fai
   @variables = outer_variables
 }
 
-// Returns the value that each parameter stands for.
+// Returns what each parameter stands for.
 fn Walker.pass_arguments(
   edit self,
   fragment: Fragment,
   include: Include,
   scope: ProofOnly<Scope>,
-) -> Map<Text, Value> fails Problem {
+) -> Map<Text, Binding> fails Problem {
   spec demands = old @needs.demands + rules.in_arguments(include.arguments, scope)
 
   proved require @is_in(scope) and fragment.parameters.size == include.arguments.size
@@ -154,16 +157,28 @@ fn Walker.pass_arguments(
 
   claim if fails Problem(problem) { (old self).may_report(problem, demands) }
 
-  var parameters = Map<Text, Value>()
+  var parameters = Map<Text, Binding>()
   for i, name in fragment.parameters {
     invariant @is_back_in(scope, old self)
     invariant @needs.demands + rules.in_arguments(include.arguments[i..], scope) == demands
     invariant are_variables(@needs, parameters, rules.bound(fragment, include, i, scope.variables))
 
-    parameters[name] = @use_path(include.arguments[i], :passed, scope)
+    argument = include.arguments[i]
+    value = @use_path(argument, :passed, scope)
+    parameters[name] = Binding { value, is_parameter: true, passed_at: @follow(argument) }
   }
 
   parameters
+}
+
+// Follows an argument outward for as long as it's just a parameter. Returns none if that ends
+// outside all fragments, where the include that's shown already has it.
+fn Walker.follow(self, argument: DataPath) -> Span? {
+  if argument.names is [name] and @variables.get(name) is some(outer) and outer.is_parameter {
+    return outer.passed_at
+  }
+
+  if @included_at is none { none } else { argument.span }
 }
 
 fn Walker.walk_loop(edit self, each: Loop, scope: ProofOnly<Scope>) fails Problem {
@@ -180,7 +195,7 @@ fn Walker.walk_loop(edit self, each: Loop, scope: ProofOnly<Scope>) fails Proble
   item = Value { slot, origin: @depth + 1 }
 
   shadowed = @variables.swap_remove(each.variable)
-  @variables[each.variable] = item
+  @variables[each.variable] = Binding { value: item, is_parameter: false }
   @walk_inside(each.tag, each.body, proof_only(scope.in_body_of(each)))
   _ = @variables.swap_remove(each.variable)
   if shadowed is some(outer) { @variables[each.variable] = outer }
@@ -285,6 +300,7 @@ fn Walker.walk_comparison(edit self, comparison: Comparison, scope: ProofOnly<Sc
       role: :compared,
       span: comparison.right.span(),
       included_at: @included_at,
+      passed_at: @variables.get(comparison.left.names[0])?.passed_at,
       is_guarded: false,
       number: @uses_seen,
     },
@@ -402,7 +418,9 @@ fn Walker.use_path(edit self, path: DataPath, role: Role, scope: ProofOnly<Scope
 
   first = path.names[0]
   var span = Span { ..path.span, end: path.span.start + first.size }
-  var value = @variables.get(first)
+  binding = @variables.get(first)
+  passed_at = binding?.passed_at
+  var value = binding?.value
     else Value { slot: @needs.child(@needs.root(), :field(first), span, @included_at), origin: 0 }
   for i, name in path.names[1..] {
     invariant @has_stayed_in(scope, old self)
@@ -411,17 +429,23 @@ fn Walker.use_path(edit self, path: DataPath, role: Role, scope: ProofOnly<Scope
     invariant stands_for(@needs, value, rules.place_at(path, i, scope.variables))
     invariant rules.spot_of(span) == rules.use_at(path, i, role, scope).spot
 
-    @add_use(value, :opened, span, scope)
+    @add_use(value, :opened, span, passed_at, scope)
     span.end += ".".size + name.size
     value.slot = @needs.child(value.slot, :field(name), span, @included_at)
   }
 
-  @add_use(value, role, span, scope)
+  @add_use(value, role, span, passed_at, scope)
   value
 }
 
-fn Walker.add_use(edit self, value: Value, role: Role, span: Span, scope: ProofOnly<Scope>)
-    fails Problem {
+fn Walker.add_use(
+  edit self,
+  value: Value,
+  role: Role,
+  span: Span,
+  passed_at: Span?,
+  scope: ProofOnly<Scope>,
+) fails Problem {
   spec place = place_of(old @needs, value)
   spec demands = old @needs.demands + [
     :use(PathUse {
@@ -436,6 +460,7 @@ fn Walker.add_use(edit self, value: Value, role: Role, span: Span, scope: ProofO
   proved require @mirrors(scope) and stands_for(@needs, value, place_of(@needs, value))
   proved require @needs.are_fields_used(value.slot) and @needs.have_lists_items(none)
   proved require span.lies_in(@needs.source)
+  proved require if passed_at is some(argument) { argument.lies_in(@needs.source) }
 
   claim if succeeds {
     @has_stayed_in(scope, old self) and @needs.demands == demands
@@ -448,6 +473,7 @@ fn Walker.add_use(edit self, value: Value, role: Role, span: Span, scope: ProofO
     role,
     span,
     included_at: @included_at,
+    passed_at,
     is_guarded: @guarded.has(value),
     number: @uses_seen,
   })

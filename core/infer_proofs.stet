@@ -52,10 +52,11 @@ spec fn stands_for(needs: Needs, value: Value, place: Place) -> Bool {
   needs.has(value.slot) and place_of(needs, value) == place and place.route != :root
 }
 
-spec fn are_variables(needs: Needs, values: Map<Text, Value>, variables: Variables) -> Bool {
+spec fn are_variables(needs: Needs, bindings: Map<Text, Binding>, variables: Variables) -> Bool {
   every name: Text {
-    match (values.get(name), variables.get(name)) {
-      (some(value), some(place)) => stands_for(needs, value, place)
+    match (bindings.get(name), variables.get(name)) {
+      (some(binding), some(place)) => stands_for(needs, binding.value, place)
+        and if binding.passed_at is some(argument) { argument.lies_in(needs.source) }
       (none, none) => true
       else => false
     }

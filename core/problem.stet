@@ -23,7 +23,9 @@ pub type ProblemKind =
 pub data Label { span: Span, note: Text = "", included_at: Span? = none, passed_at: Span? = none }
 
 pub fn Label.is_within(self, source: Str) -> Bool {
-  @span.is_within(source) and (@included_at.map(tag => tag.is_within(source)) else true)
+  @span.is_within(source)
+    and (@included_at.map(tag => tag.is_within(source)) else true)
+    and (@passed_at.map(argument => argument.is_within(source)) else true)
 }
 
 // `path` names the data that it's about, if any, as in "orders[].total".
@@ -47,6 +49,7 @@ pub fn Problem.explain(self, source: Str, max_labels: Size = 10) -> Text {
   var lines: List<Text> = [@message]
   for label in @labels.first_items(max_labels) {
     lines.push(underlined(source, label.span, label.note))
+    if label.passed_at is some(argument) { lines.push(underlined(source, argument, "passed here")) }
     if label.included_at is some(tag) { lines.push(underlined(source, tag, "included here")) }
   }
 
@@ -72,7 +75,9 @@ internal fn too_deep(span: Span, what: Str, included_at: Span? = none) -> Proble
 // Each of its labels has a true place in this source, so it can be explained.
 pub spec fn Problem.lies_in(self, source: [u8]) -> Bool {
   every label in @labels {
-    label.span.lies_in(source) and if label.included_at is some(tag) { tag.lies_in(source) }
+    label.span.lies_in(source)
+      and if label.included_at is some(tag) { tag.lies_in(source) }
+      and if label.passed_at is some(argument) { argument.lies_in(source) }
   }
 }
 

@@ -24,13 +24,20 @@ pub table Role | kind: Kind? | needs_guard: Bool | note: Str {
 // `is_guarded` says that the use is only reached once a test of the same value has passed.
 // `number` counts the uses that the template reaches before it. Spans don't give that order, since
 // a fragment may be defined anywhere.
-pub data Use { role: Role, span: Span, included_at: Span?, is_guarded: Bool, number: Int }
+pub data Use {
+  role: Role,
+  span: Span,
+  included_at: Span?,
+  passed_at: Span?,
+  is_guarded: Bool,
+  number: Int,
+}
 
 // Whether rendering would go wrong here if the value were absent.
 pub fn Use.needs_value(self) -> Bool { @role.needs_guard and not @is_guarded }
 
 pub fn Use.label(self) -> Label {
-  Label { span: @span, note: @role.note, included_at: @included_at }
+  Label { span: @span, note: @role.note, included_at: @included_at, passed_at: @passed_at }
 }
 
 pub data Conflict { earlier: Use, later: Use }
@@ -92,5 +99,7 @@ pub spec fn clash(a: Role, b: Role) -> Bool {
 }
 
 pub spec fn Use.lies_in(self, source: [u8]) -> Bool {
-  @span.lies_in(source) and if @included_at is some(tag) { tag.lies_in(source) }
+  @span.lies_in(source)
+    and if @included_at is some(tag) { tag.lies_in(source) }
+    and if @passed_at is some(argument) { argument.lies_in(source) }
 }

@@ -145,6 +145,16 @@ fn main() {
     "1",
   )
 
+  run(
+    "many uses of a parameter that's passed many arguments in a fragment",
+    `{{#fragment f(x)}}`
+      + tag("x").repeat(450)
+      + `{{/fragment}}{{#fragment g}}`
+      + tag("> f(a)").repeat(430)
+      + `{{/fragment}}{{> g}}`,
+    "1",
+  )
+
   run("the deepest nesting, many times over", deepest_nesting().repeat(500), "2")
   run("a ring of fragments", fragment_ring(25_000), "bad_fragment")
   run("unclosed blocks", tag("#if a").repeat(100_000), "too_deep")
