@@ -115,7 +115,23 @@ test "a message has the first ten values of each list, and counts the rest" {
 
 test "a customer's control characters don't reach the message" {
   expect messages("a == \"\u{1b}[2J\n\"", listed(["1"]), :text)
-    == ["a (\"1\") can never equal \"\u{fffd}[2J\u{fffd}\""]
+    == [`a ("1") can never equal "<U+001B>[2J<U+000A>"`]
+}
+
+test "a character that can't be seen is written as its code, on either side" {
+  (space, code) = each(("\u{a0}", "<U+00A0>"), ("\t", "<U+0009>"))
+  source = `{{#if s == "on` + space + `hold"}}{{/if}}`
+  expect disagreements(source, `{s: text("on hold", "payé")}`).map(problem => problem.message)
+    == [`s ("on hold", "payé") can never equal "on` + code + `hold"`]
+  expect disagreements(`{{#if s == "paid"}}{{/if}}`, "\{s: text(\"paid\u{200b}\")}")
+      .map(problem => problem.message)
+    == [`s ("paid<U+200B>") can never equal "paid"`]
+}
+
+test "the excerpt under the message has no codes" {
+  source = "\{\{#if s == \"a\t\u{a0}\u{1b}b\"}}\{\{/if}}"
+  expect disagreements(source, `{s: text("a b")}`)[0].explain(source).lines()[1]
+    == "  1:12 | \{\{#if s == \"a \u{a0}\u{fffd}b\"}}\{\{/if}}"
 }
 
 test "an empty value in a list that's built equals nothing" {
