@@ -142,3 +142,61 @@ test "an empty value in a list that's built equals nothing" {
   expect messages("a == a", listed([""]), :text).size == 1
   expect messages("a == b or a == a", listed(["", "1"]), :text).is_empty()
 }
+
+// Unicode's White_Space apart from the plain space, and then the ticket's characters with no width.
+fn is_unseen(code: Int) -> Bool {
+  code is 0x9..=0xd | 0x85 | 0xa0 | 0x1680 | 0x2000..=0x200a | 0x2028 | 0x2029 | 0x202f | 0x205f
+      | 0x3000
+    or code is 0xad | 0x200b..=0x200d | 0x2060 | 0xfeff
+}
+
+test "every character is named as itself or as its code, wherever its value stands" {
+  block = each(0..0x110)
+  var value = "", named = ""
+  for code in block * 0x1000..(block + 1) * 0x1000 {
+    c = Char.of(u32(code)) else continue
+    if c == '"' { continue }
+    value.push_char(c)
+    if is_unseen(code) or c.is_unsafe_to_print() {
+      named += "<U+{code.to_radix(16, 4).upper_ascii()}>"
+    } else {
+      named.push_char(c)
+    }
+  }
+
+  expect messages("a == b", listed([value]), listed(["1", value + "2"]))
+    == ["a (\"{named}\") can never equal b (\"1\", \"{named}2\")"]
+  expect messages("a == \"{value}\"", listed(["1"]), :text)
+    == ["a (\"1\") can never equal \"{named}\""]
+}
+
+table Piece      | text: Str {
+  letter         | "a"
+  space          | " "
+  tab            | "\t"
+  line_end       | "\n"
+  escape         | "\u{1b}"
+  replacement    | "\u{fffd}"
+  no_break_space | "\u{a0}"
+  soft_hyphen    | "\u{ad}"
+  joiner         | "\u{200d}"
+}
+
+// What a reader can make out: any space looks like a plain one, and some characters have no width.
+fn as_seen(text: Str) -> Text {
+  text.replace("\u{a0}", " ").replace("\t", " ").replace("\u{ad}", "").replace("\u{200d}", "")
+}
+
+test "two values that differ in one character never look the same in the message" (
+  before: List<Piece>,
+  after: List<Piece>,
+) {
+  (left, right) = (each(Piece.all), each(Piece.all))
+  if left == right { return }
+
+  [a, b] = [left, right].map(piece => (before + [piece] + after).map(each => each.text).join(""))
+    else panic("there are two")
+  [message] = messages("a == \"{b}\"", listed([a]), :text) else panic("they differ")
+  quoted = as_seen(message).split('"').map(part => copy part)
+  expect quoted.size == 5 and quoted[1] != quoted[3]
+}
