@@ -35,7 +35,7 @@
   right side, whatever the sign, so `a == b` and `b == a` have one each. That may come beside
   `may_be_absent`, and each include is judged by its own arguments.
 - A `never_equal` message names both sides, with the first ten values of each list and a count of the
-  rest. Characters that are unsafe to print are replaced there, as in an excerpt.
+  rest.
 - A `never_provided` message only speaks of a test if the path has a plain one. Otherwise it says that
   the value equals nothing if it's compared, or else that its fallback is always printed if it has
   one, or else that it's passed to a fragment. A value that another use needs is `missing` instead.

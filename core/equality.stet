@@ -1,6 +1,5 @@
 // Judges whether the sides of a comparison could ever be equal, given what the caller provides.
 
-import ./excerpt { printable }
 import ./needs { Needs, Sides, SlotId, Step, are_slots, partner_of }
 import ./rules { Route }
 import ./shape { Record, Shape }
@@ -124,7 +123,21 @@ fn described(path: Str, shape: Shape) -> Text {
   "{path} ({shown.join(", ")}{rest})"
 }
 
-fn in_quotes(text: Str) -> Text { "\"{printable(text)}\"" }
+fn in_quotes(text: Str) -> Text {
+  var shown = ""
+  for c in text.chars {
+    if needs_code(c) { shown.add("<U+{Int(c).hex(4).upper_ascii()}>") } else { shown.push_char(c) }
+  }
+
+  "\"{shown}\""
+}
+
+// These would make two values look the same, or mustn't reach a terminal or a log.
+fn needs_code(c: Char) -> Bool {
+  (c.is_space() and c != ' ')
+    or c.is_unsafe_to_print()
+    or c is '\u{ad}' | '\u{200b}'..='\u{200d}' | '\u{2060}' | '\u{feff}'
+}
 
 spec fn are_shapes_of(needs: Needs, provided: Record, shapes: [read Shape?]) -> Bool {
   shapes.size <= needs.slots.size

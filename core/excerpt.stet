@@ -40,7 +40,7 @@ fn line_after(source: Str, at: Size) -> Text {
 }
 
 // A customer wrote the text, so it mustn't reach a terminal or a log with its control characters.
-internal fn printable(text: Str) -> Text {
+fn printable(text: Str) -> Text {
   var shown = ""
   for c in text.chars {
     shown.push_char(if c == '\t' { ' ' } else if c.is_unsafe_to_print() { '\u{fffd}' } else { c })
