@@ -44,6 +44,8 @@ fn parsed(source: Str) -> Text {
   outline(parse(source) catch problem { return "{problem}" })
 }
 
+const unclosed_quote = "expected a closing quote before the tag ends, and quoted text can't hold }}"
+
 test "text, variables and comments" {
   expect parsed("") == ""
   expect parsed(`Hi {{ user.first-name }}!{{! be nice }}`)
@@ -85,8 +87,15 @@ test "a mistake in a tag is located" {
   expect parsed(`{{items.0}}`) == "1:9: expected a name after the dot"
   expect parsed(`{{first name}}`) == "1:9: expected the end of the tag"
   expect parsed(`{{a} and {{b}}`) == "1:4: expected the end of the tag"
-  expect parsed(`{{"a}}`) == "1:5: expected a closing quote"
+  expect parsed(`{{"a}}`) == "1:5: {unclosed_quote}"
   expect parsed(`{{""}}`) == "1:4: expected some text between the quotes"
+}
+
+test "a tag that ends inside quotes is told so, even just after they open" {
+  expect parsed(`{{"{{"}}name{{"}}"}}`) == "1:16: {unclosed_quote}"
+  expect parsed(`{{#if a == "}}"}}{{/if}}`) == "1:13: {unclosed_quote}"
+  expect parsed(`{{a or "x}}y"}}`) == "1:10: {unclosed_quote}"
+  expect parsed(`{{"{{"}}name}}`) == `'{{' 'name}}'`
 }
 
 test "an unclosed comment can't swallow the next tag" {
@@ -185,8 +194,7 @@ test "a mistake in a comparison says how to write it" {
 
 test "a comparison's quoted text isn't empty, and ends inside its tag" {
   expect refused_condition(`a == ""`) == "syntax at 1:13: expected some text between the quotes"
-  expect refused_condition(each(`a == "x`, `a == "x}}"`))
-    == "syntax at 1:14: expected a closing quote"
+  expect refused_condition(each(`a == "x`, `a == "x}}"`)) == "syntax at 1:14: {unclosed_quote}"
 }
 
 test "a value that's compared with nothing is no condition" {
@@ -221,7 +229,7 @@ test "a fallback is one text in double quotes, which ends inside its tag" {
   expect refused_tag(`a or`)
     == `syntax at 1:7: expected a fallback in double quotes, as in a or "none"`
   expect refused_tag(each(`a or "x`, `a or "x}}"`, `a or "x~`))
-    == "syntax at 1:10: expected a closing quote"
+    == "syntax at 1:10: {unclosed_quote}"
   expect refused_tag(each(`a or "x" or "y"`, `a or "x" or b`, `a or "x" "y"`))
     == "syntax at 1:12: expected the end of the tag"
 }
