@@ -70,6 +70,22 @@ test "a fallback is kept exactly, whatever marks its tag has" (stretch: Stretch,
   expect source[fallback.span.start..fallback.span.end] == "\"{text}\""
 }
 
+test "wherever quotes may open, a tag that ends inside them is told so at its end" (
+  stretch: Stretch,
+) {
+  opening = each(`"`, `a or "`, `#if a == "`, `#if (b or not a != "`, `#if a}}{{else if a == "`)
+  text = stretch.scraps.map(scrap => scrap.text).join("").replace("}", "}.").replace("~", "~.")
+  before = `{{` + mark(stretch.trims_before) + opening + text
+  source = before + mark(stretch.trims_after) + "}}" + each("", `"}}`, `x"}}`)
+  _ = parse(source) catch problem {
+    expect problem.kind == :syntax and problem.labels[0].span.start == before.size
+    expect problem.message.contains("closing quote") and problem.message.contains("can't hold }}")
+    return
+  }
+
+  expect false
+}
+
 fn mark(is_wanted: Bool) -> Str {
   if is_wanted { "~" } else { "" }
 }
