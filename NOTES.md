@@ -1,10 +1,9 @@
 # Notes
 
 ## Open questions
-- **Should a fallback also cover an absent record on the way to its value?** We say no. The ticket says
-  that such a tag brings no `may_be_absent`, but `{{customer.nick or "there"}}` uses `customer` with no
-  test, just as the `{{#if customer.nick}}` that it replaces does. So by rules 2 and 5 `customer` stays
-  required, and it's `may_be_absent` if it's provided as optional.
+- **Should a tag that ends inside quotes ask for a closing one, even where no quotes may open?** We say
+  no. In `{{#if "a}}` or `{{a "b}}`, the opening quote is the first mistake, and closing it wouldn't
+  help. So those say what was expected in its place.
 
 ## Rules that must always hold
 1. My literal text comes through byte for byte. Only whitespace beside a trim mark is removed.
@@ -52,6 +51,8 @@
   mistake whose message says how to write it.
 - A fallback that isn't in double quotes is a `syntax` mistake whose message says to use them. A second
   fallback is a `syntax` mistake too.
+- A tag that ends inside quoted text or a fallback is a `syntax` mistake at the tag's end. Its message
+  asks for a closing quote, and says that quoted text can't hold `}}`.
 - A name has ASCII letters, digits, `_` and `-`, and begins with a letter or `_`. The words `and`, `as`,
   `else`, `not` and `or` can only be names after a dot.
 - A loop variable or a parameter hides a field or an outer variable of the same name. A loop's `else`

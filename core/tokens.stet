@@ -121,7 +121,7 @@ fn TagReader.fallback(edit self) -> Fallback? fails Problem {
 
   opening_quote = @span_from(@position() - 1)
   text: Text = @input.eat_until('"')
-  if not @input.eat(`"`) { fail @expected("a closing quote") }
+  @close_quote()
   Fallback { text, span: Span { ..opening_quote, end: @position() } }
 }
 
@@ -319,10 +319,17 @@ fn has_tag_starting(text: Str, symbol: Str) -> Bool {
 fn TagReader.quoted(edit self) -> Literal {
   start = @position()
   text: Text = @input.eat_until('"')
-  if text.is_empty() { fail @expected("some text between the quotes") }
+  if text.is_empty() and not @input.is_at_end() { fail @expected("some text between the quotes") }
   span = @span_from(start)
-  if not @input.eat(`"`) { fail @expected("a closing quote") }
+  @close_quote()
   Literal { text, span }
+}
+
+// A tag ends at its first "}}", even inside quotes.
+fn TagReader.close_quote(edit self) fails Problem {
+  if not @input.eat(`"`) {
+    fail @expected("a closing quote before the tag ends, and quoted text can't hold }}")
+  }
 }
 
 fn TagReader.path(edit self) -> DataPath {
