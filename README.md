@@ -53,7 +53,7 @@ For an editor, a Problem has a `kind`, a `message`, the data's `path`, and `labe
 
 The last five are disagreements.
 
-In the values that a `never_equal` message names, some characters are written as their codes, as in `"on<U+00A0>hold"`. Those are all white space but the plain space, characters that are unsafe to print, U+00AD, U+200B to U+200D, U+2060 and U+FEFF. Letters that look alike, such as the two ways to write `é`, aren't told apart. Nor is a code from the same text typed out.
+In the values that a `never_equal` message names, some characters are written as their codes, as in `"on<U+00A0>hold"`. Those are all white space but the plain space, characters that are unsafe to print, U+00AD, U+200B to U+200D, U+2060 and U+FEFF. Letters that look alike, such as the two ways to write `é`, aren't told apart. Nor are a no-break space and the typed text `<U+00A0>`.
 
 Time and memory grow with the source and with what its fragments expand to. So limit its size as you would any upload, and lower `max_included_bytes` to match. With the default, a hostile template of 4 KB took 270 MB. Most hostile megabytes take at most two or three seconds, or 600 MB. Each disagreement spells out its path, and a `never_equal` up to ten values of each side. So if customers name the fields or the values that you provide, limit their length too.
 
@@ -106,7 +106,7 @@ The rest of parsing is only tested: that a well-formed template is accepted, wha
 
 **Places**
 - Each span in the tree or in a problem covers whole characters of the source, and has the right line and column for its start. So `explain` accepts each problem with its own source.
-- A path's span is where its names are written, and a fallback, a conflict and a `never_equal` point at the text and the uses that this section says above. That any other span covers the right text is only tested. That includes those of tags and literals, every `passed_at`, and those of all other problems.
+- A path's span is where its names are written, and a fallback, a conflict and a `never_equal` point where Text and Uses say above. That any other span covers the right text is only tested. That includes those of tags and literals, of all other problems, and of every argument that's shown as "passed here".
 
 **Crashes and hangs**
 - Every loop and recursion ends.
@@ -120,10 +120,10 @@ The rest of parsing is only tested: that a well-formed template is accepted, wha
 
 ## What's only tested
 - **Parsing** of tags, comparisons and blocks, by examples and by generated templates whose tree is known. The same goes for the notation of shapes, and examples check the messages and the limits.
-- **Disagreements' order, and the kinds, paths and labels of all but `never_equal`,** against a plain model (tests/model.tests). It also checks that there's one `never_equal` for each two sides, that a template's own shape lists no values, which conflict comes first, and which argument each label has. Another test checks that each label of a conflict or of those disagreements has a place that names its value, unless that's a list's item.
+- **Disagreements' order, and the kinds, paths and labels of all but `never_equal`,** against a plain model (tests/model.tests). It also checks that there's one `never_equal` for each two sides, that a template's own shape lists no values, which conflict comes first, and which argument each label has. Another test checks that each label shows a place that names its value, unless that's a list's item or the problem is a `never_equal`.
 - **How a `never_equal` writes its values,** for every Unicode character.
 - **That an accepted template renders,** even with `never_provided` and `never_equal` let through. A strict renderer runs generated templates on generated data. Those have nested fragments, comparisons, fallbacks, and conditions of several operands.
 - **Time, stack and the size of an explanation,** by hostile megabyte templates, long lists of values and the deepest nesting that's allowed (test/large.stet).
-- **That a long name costs no more than its own length,** in time or memory, by many tags of each kind under each kind of name (test/long_names.stet).
+- **That a long name costs no more than its own length,** apart from the disagreements that spell it out. Time and memory are limited for many tags of each kind under each kind of name (test/long_names.stet).
 
 After changing a proof, also run slow/as_dependency.sh, which checks that it holds in a program that imports the package.

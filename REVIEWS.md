@@ -1,4 +1,5 @@
 # Reviews
+Each review describes the commit that it names. Both bugs below have since been fixed, as have the second review's points 1 and 2, apart from letters that look alike. The owner has settled the first review's point 1 as it stands.
 
 ## 2027-01-07, at eef641e
 One bug. All of this was run through a caller that isn't committed.

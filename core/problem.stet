@@ -19,7 +19,7 @@ pub type ProblemKind =
 
 // A place that a problem points at, and what the template does there. For a use inside a
 // fragment, `included_at` is the tag outside all fragments that leads to it. If the use begins with
-// a parameter, `passed_at` is the argument that its value comes from, unless that's in that tag.
+// a parameter, `passed_at` is the argument that its value comes from, if that's in a fragment.
 pub data Label { span: Span, note: Text = "", included_at: Span? = none, passed_at: Span? = none }
 
 pub fn Label.is_within(self, source: Str) -> Bool {

@@ -7,7 +7,7 @@ import templateshape { Record, analyze, parse }
 // Work that goes over these is stopped, so a bug can't use up the machine's memory.
 const limits = Limits { cpu: :total(3s), memory: 200_000_000 }
 
-// Even reading the name once for each repeat would take far longer than the limit.
+// Copying or reading the name once for each repeat would go through 100 GB.
 const name_size = 5_000_000
 const repeats = 20_000
 
