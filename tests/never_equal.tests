@@ -1,23 +1,8 @@
-import templateshape { Problem, Record, Shape, analyze }
-import ./helpers { summary }
+import templateshape { Record, Shape, analyze }
+import ./helpers { told }
 
-fn disagreements(source: Str, provided: Str) -> List<Problem> {
-  analyze(source).disagreements(Record.parse(provided))
-}
-
-// Each disagreement's kind and path, and the columns that it points at.
-fn found(source: Str, provided: Str) -> List<Text> {
-  disagreements(source, provided).map(problem => {
-    columns = problem.labels.map(label => if label.included_at is some(tag) {
-      "{label.span.column} via {tag.column}"
-    } else {
-      "{label.span.column}"
-    })
-
-    "{problem.kind.name} {problem.path else "none"} at {columns.join(", ")}"
-  })
-}
-
+// For shapes that are built, where only the wording is of interest. It leaves out each problem's
+// kind, path and labels.
 fn messages(condition: Str, a: Shape, b: Shape) -> List<Text> {
   provided = Record { fields: Map.of_pairs([("a", a), ("b", b)]) }
   analyze(`{{#if ` + condition + `}}{{/if}}`)
@@ -32,13 +17,14 @@ test "a misspelled value is caught if the values are listed" {
   expect analyze(source).tree is [:choice(choice)]
     and choice.branches[0].body is [:literal(literal)]
     and literal.text == "On its way"
-  expect found(source, `{order: {status: text}}`).is_empty()
-  expect found(source, `{order: {status: text("paid", "shiped")}}`).is_empty()
+  expect told(source, `{order: {status: text}}`).is_empty()
+  expect told(source, `{order: {status: text("paid", "shiped")}}`).is_empty()
 
   provided = `{order: {status: text("paid", "shipped")}}`
-  expect found(source, provided) == ["never_equal order.status at 23"]
-  expect summary(disagreements(source, provided)[0], source)
-    == `order.status ("paid", "shipped") can never equal "shiped": ["shiped"] compared as text`
+  expect told(source, provided) == [
+    `never_equal order.status: order.status ("paid", "shipped") can never equal "shiped"`,
+    `1:23 ["shiped"] compared as text`,
+  ]
 }
 
 test "values are compared byte for byte, whatever the sign" {
@@ -47,46 +33,67 @@ test "values are compared byte for byte, whatever the sign" {
 }
 
 test "a listed value that may be absent isn't guarded by differing" {
-  expect found(`{{#if plan != "free"}}{{plan}}{{/if}}`, `{plan: text("free", "pro")?}`)
-    == ["may_be_absent plan at 25"]
+  expect told(`{{#if plan != "free"}}{{plan}}{{/if}}`, `{plan: text("free", "pro")?}`) == [
+    "may_be_absent plan: plan may be absent, but is used without a test for it",
+    "1:25 [plan] printed as text",
+  ]
 }
 
 test "two lists have to share a value" {
   source = `{{#if task.owner == me}}{{me}} {{task.owner}}{{/if}}`
   provided = `{task: {owner: text("ann", "bo")}, me: text("cy")}`
-  expect found(source, provided) == ["never_equal task.owner at 21"]
-  expect summary(disagreements(source, provided)[0], source)
-    == `task.owner ("ann", "bo") can never equal me ("cy"): [me] compared as text`
-  expect found(source, `{task: {owner: text("ann", "bo")}, me: text("cy", "bo")}`).is_empty()
-  expect found(source, `{task: {owner: text("ann", "bo")}, me: text}`).is_empty()
+  expect told(source, provided) == [
+    `never_equal task.owner: task.owner ("ann", "bo") can never equal me ("cy")`,
+    "1:21 [me] compared as text",
+  ]
+  expect told(source, `{task: {owner: text("ann", "bo")}, me: text("cy", "bo")}`).is_empty()
+  expect told(source, `{task: {owner: text("ann", "bo")}, me: text}`).is_empty()
 }
 
 test "each include is judged by its own arguments" {
   source = `{{#fragment badge(s)}}{{#if s == "paid"}}Paid{{/if}}{{/fragment}}{{> badge(order.status)}}{{#each refunds as r}}{{> badge(r.state)}}{{/each}}`
-  expect found(
-    source,
-    `{order: {status: text("open", "paid")}, refunds: [{state: text("asked", "sent")}]}`,
-  ) == ["never_equal refunds[].state at 34 via 113"]
+  provided = `{order: {status: text("open", "paid")}, refunds: [{state: text("asked", "sent")}]}`
+  expect told(source, provided) == [
+    `never_equal refunds[].state: refunds[].state ("asked", "sent") can never equal "paid"`,
+    `1:34 ["paid"] compared as text, included at 1:113 [{{> badge(r.state)}}]`,
+  ]
 }
 
 test "there's one for each left path and right side, in the order that they're reached" {
   source = `{{#if s == "A"}}1{{else if s != "b"}}{{s}}{{else if s == "A"}}2{{/if}}{{#if vip == "yes"}}3{{/if}}`
-  expect found(source, `{s: text("a", "c")?, vip: flag}`) == [
-    "never_equal s at 12, 58",
-    "never_equal s at 33",
-    "may_be_absent s at 40",
-    "wrong_kind vip at 77",
+  expect told(source, `{s: text("a", "c")?, vip: flag}`) == [
+    `never_equal s: s ("a", "c") can never equal "A"`,
+    `1:12 ["A"] compared as text`,
+    `1:58 ["A"] compared as text`,
+    `never_equal s: s ("a", "c") can never equal "b"`,
+    `1:33 ["b"] compared as text`,
+    "may_be_absent s: s may be absent, but is used without a test for it",
+    "1:40 [s] printed as text",
+    "wrong_kind vip: vip is needed as text, but is provided as a flag",
+    "1:77 [vip] compared as text",
   ]
 
-  expect found(
-    `{{#if a == b or b == a or a != b or a == "b"}}{{/if}}`,
-    `{a: text("1"), b: text("2")}`,
-  ) == ["never_equal a at 12, 32", "never_equal b at 22", "never_equal a at 42"]
+  swapped = `{{#if a == b or b == a or a != b or a == "b"}}{{/if}}`
+  expect told(swapped, `{a: text("1"), b: text("2")}`) == [
+    `never_equal a: a ("1") can never equal b ("2")`,
+    "1:12 [b] compared as text",
+    "1:32 [b] compared as text",
+    `never_equal b: b ("2") can never equal a ("1")`,
+    "1:22 [a] compared as text",
+    `never_equal a: a ("1") can never equal "b"`,
+    `1:42 ["b"] compared as text`,
+  ]
 }
 
 test "a comparison is reached after both its sides" {
-  expect found(`{{#if a == r.b or c}}{{/if}}`, `{a: text("1"), r: {b: text("2")}?}`)
-    == ["may_be_absent r at 12", "never_equal a at 12", "never_provided c at 19"]
+  expect told(`{{#if a == r.b or c}}{{/if}}`, `{a: text("1"), r: {b: text("2")}?}`) == [
+    "may_be_absent r: r may be absent, but is used without a test for it",
+    "1:12 [r] used as a record",
+    `never_equal a: a ("1") can never equal r.b ("2")`,
+    "1:12 [r.b] compared as text",
+    "never_provided c: c is never provided, so a test for it always fails",
+    "1:19 [c] tested",
+  ]
 }
 
 test "a side that's unprovided or of the wrong kind only has that disagreement" {
@@ -99,8 +106,8 @@ test "a side that's unprovided or of the wrong kind only has that disagreement" 
     `, r: [{b: text("2")}]`,
     `, r: text("2")`,
   )
-  expect disagreements(source, `{a: text("1")` + other + "}") is [problem]
-    and problem.kind != :never_equal
+  provided = Record.parse(`{a: text("1")` + other + "}")
+  expect analyze(source).disagreements(provided) is [problem] and problem.kind != :never_equal
 }
 
 test "a message has the first ten values of each list, and counts the rest" {
@@ -121,16 +128,21 @@ test "a customer's control characters don't reach the message" {
 test "a character that can't be seen is written as its code, on either side" {
   (space, code) = each(("\u{a0}", "<U+00A0>"), ("\t", "<U+0009>"))
   source = `{{#if s == "on` + space + `hold"}}{{/if}}`
-  expect disagreements(source, `{s: text("on hold", "payé")}`).map(problem => problem.message)
-    == [`s ("on hold", "payé") can never equal "on` + code + `hold"`]
-  expect disagreements(`{{#if s == "paid"}}{{/if}}`, "\{s: text(\"paid\u{200b}\")}")
-      .map(problem => problem.message)
-    == [`s ("paid<U+200B>") can never equal "paid"`]
+  expect told(source, `{s: text("on hold", "payé")}`) == [
+    `never_equal s: s ("on hold", "payé") can never equal "on` + code + `hold"`,
+    `1:12 ["on` + space + `hold"] compared as text`,
+  ]
+
+  expect told(`{{#if s == "paid"}}{{/if}}`, "\{s: text(\"paid\u{200b}\")}") == [
+    `never_equal s: s ("paid<U+200B>") can never equal "paid"`,
+    `1:12 ["paid"] compared as text`,
+  ]
 }
 
 test "the excerpt under the message has no codes" {
   source = "\{\{#if s == \"a\t\u{a0}\u{1b}b\"}}\{\{/if}}"
-  expect disagreements(source, `{s: text("a b")}`)[0].explain(source).lines()[1]
+  problems = analyze(source).disagreements(Record.parse(`{s: text("a b")}`))
+  expect problems[0].explain(source).lines()[1]
     == "  1:12 | \{\{#if s == \"a \u{a0}\u{fffd}b\"}}\{\{/if}}"
 }
 
@@ -143,7 +155,7 @@ test "an empty value in a list that's built equals nothing" {
   expect messages("a == b or a == a", listed(["", "1"]), :text).is_empty()
 }
 
-// Unicode's White_Space apart from the plain space, and then the ticket's characters with no width.
+// Unicode's White_Space apart from the plain space, and then some characters that have no width.
 fn is_unseen(code: Int) -> Bool {
   code is 0x9..=0xd | 0x85 | 0xa0 | 0x1680 | 0x2000..=0x200a | 0x2028 | 0x2029 | 0x202f | 0x205f
       | 0x3000
