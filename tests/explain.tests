@@ -28,6 +28,36 @@ test "a use in a fragment is followed by its include" {
   ]
 }
 
+test "each label's argument, if it has one, is shown between its use and its include" {
+  source = [
+    `{{#fragment f(x)}}{{x}}{{b}}{{/fragment}}`,
+    `{{#fragment g}}{{> f(b)}}{{/fragment}}`,
+    `{{> g}}`,
+  ].join("\n")
+  [problem] = analyze(source).disagreements(Record.parse(`{b: text?}`)) else panic("b is optional")
+  expect problem.explain(source).lines()[1..] == [
+    `  1:21 | {{#fragment f(x)}}{{x}}{{b}}{{/fragment}}`,
+    "       |                     ^ printed as text",
+    `  2:22 | {{#fragment g}}{{> f(b)}}{{/fragment}}`,
+    "       |                      ^ passed here",
+    `  3:1 | {{> g}}`,
+    "      | ^^^^^^^ included here",
+    `  1:26 | {{#fragment f(x)}}{{x}}{{b}}{{/fragment}}`,
+    "       |                          ^ printed as text",
+    `  3:1 | {{> g}}`,
+    "      | ^^^^^^^ included here",
+  ]
+}
+
+test "a problem prints as its message, after the place of its first label" {
+  _ = analyze(`{{#if a}}` + "\n" + `b {{/each}}`) catch problem {
+    expect "{problem}" == `2:3: expected {{/if}}, but found {{/each}}`
+    return
+  }
+
+  expect false
+}
+
 test "the underline allows for wide characters, and control characters aren't shown" {
   expect explained("日本\t\u{1b}" + `{{?}}`)[1..]
     == ["  1:7 | 日本 \u{fffd}" + `{{?}}`, "      |         ^"]

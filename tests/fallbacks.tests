@@ -68,7 +68,8 @@ test "a value with a fallback is still printed as text" {
     "1:3 [vip] printed as text",
   ]
   expect needed(`{{a or "x"}}{{#each a as x}}{{/each}}`)
-    == "a can't be both printed as text and looped over as a list: [a] printed as text, [a] looped over as a list"
+    == "conflict a: a can't be both printed as text and looped over as a list; "
+      + "1:3 [a] printed as text; 1:21 [a] looped over as a list"
 }
 
 test "a fallback isn't a value that a comparison can match" {

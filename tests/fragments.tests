@@ -1,10 +1,5 @@
 import templateshape { Problem, analyze, parse }
-import ./helpers { needed, summary }
-
-fn refusal(source: Str) -> Text {
-  _ = parse(source) catch problem { return summary(problem, source) }
-  "accepted"
-}
+import ./helpers { needed, parsed }
 
 test "an include needs its fragment, wherever it stands" {
   (before, after) = each(
@@ -16,35 +11,41 @@ test "an include needs its fragment, wherever it stands" {
     (`{{#fragment unused}}`, `{{/fragment}}`),
   )
 
-  expect refusal(before + `{{> f}}` + after) == `there's no fragment named "f": [{{> f}}]`
+  expect parsed(before + `{{> f}}` + after)
+    == `bad_fragment: there's no fragment named "f"; ` + "1:{before.size + 1} " + `[{{> f}}]`
 }
 
 test "an include needs an argument for each parameter" {
-  expect refusal(`{{#fragment f(a)}}{{/fragment}}{{> f}}`)
-    == `"f" takes 1 argument, but is given 0: [{{> f}}], [{{#fragment f(a)}}] defined here`
+  expect parsed(`{{#fragment f(a)}}{{/fragment}}{{> f}}`)
+    == `bad_fragment: "f" takes 1 argument, but is given 0; `
+      + `1:32 [{{> f}}]; 1:1 [{{#fragment f(a)}}] defined here`
 }
 
 test "a name is defined once" {
-  expect refusal(`{{#fragment f}}{{/fragment}}{{#fragment f()}}{{/fragment}}`)
-    == `there are two fragments named "f": [{{#fragment f()}}], [{{#fragment f}}] first defined here`
+  expect parsed(`{{#fragment f}}{{/fragment}}{{#fragment f()}}{{/fragment}}`)
+    == `bad_fragment: there are two fragments named "f"; `
+      + `1:29 [{{#fragment f()}}]; 1:1 [{{#fragment f}}] first defined here`
 }
 
 test "a fragment can't include itself" {
-  expect refusal(`{{#fragment f}}{{> f}}{{/fragment}}`)
-    == `"f" includes itself: [{{> f}}] "f" includes "f"`
+  expect parsed(`{{#fragment f}}{{> f}}{{/fragment}}`)
+    == `bad_fragment: "f" includes itself; 1:16 [{{> f}}] "f" includes "f"`
 
   source = `{{#fragment start}}{{> a}}{{/fragment}}`
     + `{{#fragment a}}{{> end}}{{> b}}{{/fragment}}`
     + `{{#fragment b}}{{#if x}}{{> c}}{{/if}}{{/fragment}}`
     + `{{#fragment c}}{{> a}}{{/fragment}}`
     + `{{#fragment end}}{{/fragment}}`
-  expect refusal(source)
-    == `"a" includes itself: [{{> b}}] "a" includes "b", [{{> c}}] "b" includes "c", [{{> a}}] "c" includes "a"`
+  expect parsed(source)
+    == `bad_fragment: "a" includes itself; `
+      + `1:64 [{{> b}}] "a" includes "b"; `
+      + `1:108 [{{> c}}] "b" includes "c"; `
+      + `1:150 [{{> a}}] "c" includes "a"`
 }
 
 test "including one fragment twice isn't a cycle" {
-  expect refusal(`{{#fragment a}}{{> b}}{{> b}}{{/fragment}}{{#fragment b}}{{/fragment}}{{> b}}`)
-    == "accepted"
+  expect parsed(`{{#fragment a}}{{> b}}{{> b}}{{/fragment}}{{#fragment b}}{{/fragment}}{{> b}}`)
+    == "fragment(a []: include(b []) include(b [])) fragment(b []: ) include(b [])"
 }
 
 test "a parameter stands for its argument at each include" {
@@ -82,7 +83,8 @@ test "a conflict inside a fragment shows the include that leads to it" {
   expect needed(
     `{{#fragment f(x)}}{{> g(x)}}{{/fragment}}{{#fragment g(y)}}{{y}}{{/fragment}}{{> f(a)}}{{#each a as b}}{{/each}}`
   )
-    == `a can't be both printed as text and looped over as a list: [y] printed as text via {{> f(a)}}, [a] looped over as a list`
+    == "conflict a: a can't be both printed as text and looped over as a list; "
+      + `1:62 [y] printed as text, included at 1:78 [{{> f(a)}}]; 1:96 [a] looped over as a list`
 }
 
 // Each of the fragments f1 to fN includes the one before it `times` times.
@@ -98,7 +100,8 @@ fn chain(length: Int, times: Int) -> Text {
 test "fragments can't multiply without limit" {
   expect needed(chain(10, 2)) == `{a: text}`
   expect needed(chain(60, 2))
-    == `the included fragments add up to more than 1000000 bytes (max_included_bytes): [{{> f60}}]`
+    == "too_large: the included fragments add up to more than 1000000 bytes (max_included_bytes); "
+      + `1:2886 [{{> f60}}]`
 }
 
 test "the caller can set that limit" {
@@ -110,22 +113,24 @@ test "the caller can set that limit" {
 test "includes count as nesting" {
   expect needed(chain(63, 1)) == `{a: text}`
   expect needed(chain(64, 1))
-    == `blocks and includes can't be nested more than 64 deep: [{{> f0}}] via {{> f64}}`
+    == "too_deep: blocks and includes can't be nested more than 64 deep; "
+      + `1:51 [{{> f0}}], included at 1:2512 [{{> f64}}]`
 
   nested = `{{#if a}}`.repeat(64) + `{{> f}}` + `{{/if}}`.repeat(64)
   expect needed(`{{#fragment f}}{{/fragment}}` + nested)
-    == `blocks and includes can't be nested more than 64 deep: [{{> f}}]`
+    == `too_deep: blocks and includes can't be nested more than 64 deep; 1:605 [{{> f}}]`
 }
 
 test "what's too deep inside a fragment shows the include that makes it so" {
   deep = `{{> f(a` + ".a".repeat(63) + ")}}"
-  (body, place) = each((`{{x.b}}`, "x.b"), (`{{#each x as y}}{{/each}}`, "x"))
-  expect needed(`{{#fragment f(x)}}` + body + `{{/fragment}}{{> f(b)}}` + deep)
-    == "data can't be nested more than 64 deep: [{place}] via {deep}"
+  (body, place) = each((`{{x.b}}`, "1:21 [x.b]"), (`{{#each x as y}}{{/each}}`, "1:27 [x]"))
+  expect needed(`{{#fragment f(x)}}` + body + `{{/fragment}}{{> f(b)}}` + "\n" + deep)
+    == "too_deep: data can't be nested more than 64 deep; {place}, included at 2:1 [{deep}]"
 
   nested = `{{#if a}}`.repeat(63) + `{{> f()}}` + `{{/if}}`.repeat(63)
   expect needed(`{{#fragment f}}{{#if b}}{{/if}}{{/fragment}}{{> f}}` + nested)
-    == `blocks and includes can't be nested more than 64 deep: [{{#if b}}] via {{> f()}}`
+    == "too_deep: blocks and includes can't be nested more than 64 deep; "
+      + `1:16 [{{#if b}}], included at 1:619 [{{> f()}}]`
 }
 
 test "three fragments are refused exactly when they form a cycle, and its includes are shown" {

@@ -1,4 +1,3 @@
-import templateshape { analyze }
 import ./helpers { needed }
 
 test "dots make records, and loops make lists" {
@@ -37,45 +36,46 @@ test "a value of any kind can be tested" {
 
 test "a path that's both a list and text is an error that shows both uses" {
   expect needed(`{{#each o.tags as t}}{{/each}} {{o.tags}}`)
-    == "o.tags can't be both looped over as a list and printed as text: [o.tags] looped over as a list, [o.tags] printed as text"
+    == "conflict o.tags: o.tags can't be both looped over as a list and printed as text; "
+      + "1:9 [o.tags] looped over as a list; 1:34 [o.tags] printed as text"
 }
 
 test "a conflict is found through other names, and across branches" {
   expect needed(
     `{{#if x}}{{#each os as a}}{{a.tags}}{{/each}}{{else}}{{#each os as b}}{{#each b.tags as t}}{{/each}}{{/each}}{{/if}}`
   )
-    == "os[].tags can't be both printed as text and looped over as a list: [a.tags] printed as text, [b.tags] looped over as a list"
+    == "conflict os[].tags: os[].tags can't be both printed as text and looped over as a list; "
+      + "1:29 [a.tags] printed as text; 1:79 [b.tags] looped over as a list"
 }
 
 test "a record is neither text nor a list" {
   expect needed(`{{a.b.c}}{{a.b}}`)
-    == "a.b can't be both used as a record and printed as text: [a.b] used as a record, [a.b] printed as text"
+    == "conflict a.b: a.b can't be both used as a record and printed as text; "
+      + "1:3 [a.b] used as a record; 1:12 [a.b] printed as text"
   expect needed(`{{#each a as b}}{{/each}}{{#if a.size}}{{/if}}`)
-    == "a can't be both looped over as a list and used as a record: [a] looped over as a list, [a] used as a record"
+    == "conflict a: a can't be both looped over as a list and used as a record; "
+      + "1:9 [a] looped over as a list; 1:32 [a] used as a record"
 }
 
 test "a compared path is text, on either side" {
   expect needed(`{{a}}{{#if a == b}}{{/if}}`) == `{a: text, b: text?}`
   expect needed(`{{#each a as x}}{{/each}}{{#if b != a}}{{/if}}`)
-    == "a can't be both looped over as a list and compared as text: [a] looped over as a list, [a] compared as text"
+    == "conflict a: a can't be both looped over as a list and compared as text; "
+      + "1:9 [a] looped over as a list; 1:37 [a] compared as text"
   expect needed(`{{#if a == a.b}}{{/if}}`)
-    == "a can't be both compared as text and used as a record: [a] compared as text, [a] used as a record"
+    == "conflict a: a can't be both compared as text and used as a record; "
+      + "1:7 [a] compared as text; 1:12 [a] used as a record"
 }
 
 test "a path that's compared and looped over is an error that shows both uses" {
-  _ = analyze(`{{#if tags == "new"}}{{/if}}{{#each tags as tag}}{{tag}}{{/each}}`) catch problem {
-    expect problem.kind == :conflict and problem.path == "tags"
-    expect problem.labels.map(label => "{label.span.column} {label.note}")
-      == ["7 compared as text", "37 looped over as a list"]
-    return
-  }
-
-  expect false
+  expect needed(`{{#if tags == "new"}}{{/if}}{{#each tags as tag}}{{tag}}{{/each}}`)
+    == "conflict tags: tags can't be both compared as text and looped over as a list; "
+      + "1:7 [tags] compared as text; 1:37 [tags] looped over as a list"
 }
 
 test "data can't nest without limit" {
   deepest = "a" + ".a".repeat(63)
   expect needed(`{{` + deepest + "}}") == `{a: `.repeat(64) + "text" + "}".repeat(64)
   expect needed(`{{#each ` + deepest + ` as b}}{{/each}}`)
-    .starts_with("data can't be nested more than 64 deep")
+    .starts_with("too_deep: data can't be nested more than 64 deep")
 }

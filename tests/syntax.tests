@@ -1,50 +1,9 @@
 import random { Rng }
-import templateshape { Condition, Node, Problem, Span, parse }
-
-// Writes a tree compactly, without its spans.
-fn outline(nodes: [Node]) -> Text {
-  nodes
-    .map(node => match node {
-      :literal(literal) => "'{literal.text}'"
-      :variable(variable) => variable.path.names.join(".")
-        + (variable.fallback.map(fallback => "?'{fallback.text}'") else "")
-      :comment(comment) => "comment({comment.text})"
-      :each(each) => "each({each.list.names.join(".")} as {each.variable}: {outline(each.body)} | {outline(each.otherwise)})"
-      :choice(choice) => {
-        branches =
-          choice.branches.map(branch => "{formula(branch.condition)}: {outline(branch.body)}")
-        "if({branches.join(" | ")} | {outline(choice.otherwise)})"
-      }
-      :fragment(fragment) =>
-        "fragment({fragment.name} [{fragment.parameters.join(" ")}]: {outline(fragment.body)})"
-      :include(include) =>
-        "include({include.name} [{include.arguments.map(path => path.names.join(".")).join(" ")}])"
-    })
-    .join(" ")
-}
-
-fn formula(condition: Condition) -> Text {
-  match condition {
-    :test_of(path) => path.names.join(".")
-    :compared(comparison) => {
-      right = match comparison.right {
-        :path(path) => path.names.join(".")
-        :quoted(quoted) => "'{quoted.text}'"
-      }
-
-      "{comparison.sign.name}({comparison.left.names.join(".")} {right})"
-    }
-    :negated(inner) => "!{formula(inner)}"
-    :all_of(operands) => "[{operands.map(operand => formula(operand)).join(" & ")}]"
-    :any_of(operands) => "[{operands.map(operand => formula(operand)).join(" / ")}]"
-  }
-}
-
-fn parsed(source: Str) -> Text {
-  outline(parse(source) catch problem { return "{problem}" })
-}
+import templateshape { Span, parse }
+import ./helpers { parsed }
 
 const unclosed_quote = "expected a closing quote before the tag ends, and quoted text can't hold }}"
+const unclosed_comment = "this comment isn't closed by --}} before the next one opens"
 
 test "text, variables and comments" {
   expect parsed("") == ""
@@ -79,28 +38,28 @@ test "a span has byte offsets, and a column that counts characters" {
 }
 
 test "a mistake in a tag is located" {
-  expect parsed("a\n" + `b {{c`) == "2:3: this tag is never closed by }}"
-  expect parsed(`{{!-- a }}`) == "1:1: this tag is never closed by --}}"
-  expect parsed(`{{ }}`) == "1:4: expected a name"
-  expect parsed(`{{{a}}}`) == "1:3: expected a name"
-  expect parsed(`{{é}}`) == "1:3: expected a name"
-  expect parsed(`{{items.0}}`) == "1:9: expected a name after the dot"
-  expect parsed(`{{first name}}`) == "1:9: expected the end of the tag"
-  expect parsed(`{{a} and {{b}}`) == "1:4: expected the end of the tag"
-  expect parsed(`{{"a}}`) == "1:5: {unclosed_quote}"
-  expect parsed(`{{""}}`) == "1:4: expected some text between the quotes"
+  expect parsed("a\n" + `b {{c`) == `syntax: this tag is never closed by }}; 2:3 [{{]`
+  expect parsed(`{{!-- a }}`) == `syntax: this tag is never closed by --}}; 1:1 [{{]`
+  expect parsed(`{{ }}`) == "syntax: expected a name; 1:4 [}]"
+  expect parsed(`{{{a}}}`) == `syntax: expected a name; 1:3 [{]`
+  expect parsed(`{{é}}`) == "syntax: expected a name; 1:3 [é]"
+  expect parsed(`{{items.0}}`) == "syntax: expected a name after the dot; 1:9 [0]"
+  expect parsed(`{{first name}}`) == "syntax: expected the end of the tag; 1:9 [n]"
+  expect parsed(`{{a} and {{b}}`) == "syntax: expected the end of the tag; 1:4 [}]"
+  expect parsed(`{{"a}}`) == "syntax: {unclosed_quote}; 1:5 [}]"
+  expect parsed(`{{""}}`) == `syntax: expected some text between the quotes; 1:4 ["]`
 }
 
 test "a tag that ends inside quotes is told so, even just after they open" {
-  expect parsed(`{{"{{"}}name{{"}}"}}`) == "1:16: {unclosed_quote}"
-  expect parsed(`{{#if a == "}}"}}{{/if}}`) == "1:13: {unclosed_quote}"
-  expect parsed(`{{a or "x}}y"}}`) == "1:10: {unclosed_quote}"
+  expect parsed(`{{"{{"}}name{{"}}"}}`) == "syntax: {unclosed_quote}; 1:16 [}]"
+  expect parsed(`{{#if a == "}}"}}{{/if}}`) == "syntax: {unclosed_quote}; 1:13 [}]"
+  expect parsed(`{{a or "x}}y"}}`) == "syntax: {unclosed_quote}; 1:10 [}]"
   expect parsed(`{{"{{"}}name}}`) == `'{{' 'name}}'`
 }
 
 test "an unclosed comment can't swallow the next tag" {
   expect parsed(`{{! a } b {{c}}`)
-    == `1:1: a comment with a tag in it is written {{!-- like this --}}`
+    == `syntax: a comment with a tag in it is written {{!-- like this --}}; 1:1 [{{! a } b {{c}}]`
 }
 
 test "a long comment can't swallow the text up to the next comment, or leak its own end" {
@@ -111,7 +70,7 @@ test "a long comment can't swallow the text up to the next comment, or leak its 
     `A{{!-- off for now {{! ask legal --}} 90% off --}}`,
   )
 
-  expect parsed(source) == "1:2: this comment isn't closed by --}} before the next one opens"
+  expect parsed(source).starts_with("syntax: {unclosed_comment}; 1:2 ")
 }
 
 test "a long comment may hold short comments, and braces that open no comment" {
@@ -127,8 +86,7 @@ test "a comment opens inside a long one even if a brace comes just before it" {
     `A{{!-- {{{{{~!-- note --}} x --}}B`,
   )
 
-  expect parsed(source) == "1:2: this comment isn't closed by --}} before the next one opens"
-  expect parse(source) fails Problem { kind: :syntax, .. }
+  expect parsed(source).starts_with("syntax: {unclosed_comment}; 1:2 ")
 }
 
 test "a long comment may hold three braces that leave no comment open" {
@@ -173,32 +131,36 @@ test "a comparison has the places of its sign and both sides" {
     and path.span == Span { start: 24, end: 25, line: 2, column: 4 }
 }
 
-fn refused_condition(condition: Str) -> Text {
-  _ = parse(tag("#if {condition}") + tag("/if")) catch problem {
-    return "{problem.kind.name} at {problem}"
-  }
-
-  "accepted"
-}
+fn choice_on(condition: Str) -> Text { tag("#if {condition}") + tag("/if") }
 
 test "a mistake in a comparison says how to write it" {
-  expect refused_condition(each(`a = "x"`, `a =b`))
-    == "syntax at 1:9: expected == to compare, and not a single ="
-  expect refused_condition(each(`a == 'x'`, `a == 1`, `a != -1.5`, `a == “x”`, `a == `, `a == (b)`))
-    == `syntax at 1:12: expected a path, or text in double quotes, as in "paid" or "1"`
-  expect refused_condition(each(`"x" == a`, `'x' != a`, `1 == a`, `"x" == "x"`))
-    == `syntax at 1:7: expected a path on the left, and any text in double quotes on the right, as in a == "1"`
-  expect refused_condition(each(`a == b == c`, `a == b != c`))
-    == `syntax at 1:14: expected "and" or "or" between two comparisons, as in a == b and b == c`
+  expect parsed(choice_on(each(`a = "x"`, `a =b`)))
+    == "syntax: expected == to compare, and not a single =; 1:9 [=]"
+
+  right = each(`'x'`, `1`, `-1.5`, `“x”`, "", `(b)`)
+  expect parsed(choice_on("a {each("==", "!=")} {right}"))
+    == `syntax: expected a path, or text in double quotes, as in "paid" or "1"; `
+      + "1:12 [{right.char_list().first() else '}'}]"
+
+  backward = each(`"x" == a`, `'x' != a`, `1 == a`, `"x" == "x"`)
+  expect parsed(choice_on(backward))
+    == `syntax: expected a path on the left, and any text in double quotes on the right, as in a == "1"; `
+      + "1:7 [{backward[..1]}]"
+
+  sign = each("==", "!=")
+  expect parsed(choice_on("a == b {sign} c"))
+    == `syntax: expected "and" or "or" between two comparisons, as in a == b and b == c; `
+      + "1:14 [{sign[..1]}]"
 }
 
 test "a comparison's quoted text isn't empty, and ends inside its tag" {
-  expect refused_condition(`a == ""`) == "syntax at 1:13: expected some text between the quotes"
-  expect refused_condition(each(`a == "x`, `a == "x}}"`)) == "syntax at 1:14: {unclosed_quote}"
+  expect parsed(choice_on(`a == ""`)) == `syntax: expected some text between the quotes; 1:13 ["]`
+  expect parsed(choice_on(each(`a == "x`, `a == "x}}"`))) == "syntax: {unclosed_quote}; 1:14 [}]"
 }
 
 test "a value that's compared with nothing is no condition" {
-  expect refused_condition(each(`"x"`, `1`)) == "syntax at 1:7: expected a name"
+  value = each(`"x"`, `1`)
+  expect parsed(choice_on(value)) == "syntax: expected a name; 1:7 [{value[..1]}]"
 }
 
 test "a printed value may have a fallback, whose place includes its quotes" {
@@ -218,65 +180,66 @@ test "a fallback is never trimmed, has no escapes, and may be empty" {
   expect parsed(`{{note or ""}}{{note}}`) == "note?'' note"
 }
 
-fn refused_tag(inside: Str) -> Text {
-  _ = parse(tag(inside)) catch problem { return "{problem.kind.name} at {problem}" }
-  "accepted"
-}
-
 test "a fallback is one text in double quotes, which ends inside its tag" {
-  expect refused_tag(each(`a or b`, `a or 0`, `a or 'x'`, `a or -1`, `a or “x”`))
-    == `syntax at 1:8: expected a fallback in double quotes, as in a or "none"`
-  expect refused_tag(`a or`)
-    == `syntax at 1:7: expected a fallback in double quotes, as in a or "none"`
-  expect refused_tag(each(`a or "x`, `a or "x}}"`, `a or "x~`))
-    == "syntax at 1:10: {unclosed_quote}"
-  expect refused_tag(each(`a or "x" or "y"`, `a or "x" or b`, `a or "x" "y"`))
-    == "syntax at 1:12: expected the end of the tag"
+  unquoted = `syntax: expected a fallback in double quotes, as in a or "none"`
+  fallback = each(`b`, `0`, `'x'`, `-1`, `“x”`)
+  expect parsed(tag("a or {fallback}")) == "{unquoted}; 1:8 [{fallback.char_list()[0]}]"
+  expect parsed(`{{a or}}`) == "{unquoted}; 1:7 [}]"
+  expect parsed(each(`{{a or "x}}`, `{{a or "x}}"}}`)) == "syntax: {unclosed_quote}; 1:10 [}]"
+  expect parsed(`{{a or "x~}}`) == "syntax: {unclosed_quote}; 1:10 [~]"
+
+  extra = each(`or "y"`, `or b`, `"y"`)
+  expect parsed(tag(`a or "x" ` + extra))
+    == "syntax: expected the end of the tag; 1:12 [{extra[..1]}]"
 }
 
 test "only a printed path can have a fallback, and only after an or" {
-  expect refused_tag(`"x" or "y"`) == "syntax at 1:7: expected the end of the tag"
-  expect refused_condition(`a or "x"`) == "syntax at 1:12: expected a name"
-  expect refused_tag(`> f(a or "x")`) == "syntax at 1:9: expected a comma or a closing parenthesis"
-  expect refused_tag(each(`a "x"`, `a order "x"`, "a \u{c}"))
-    == "syntax at 1:5: expected the end of the tag"
+  expect parsed(`{{"x" or "y"}}`) == "syntax: expected the end of the tag; 1:7 [o]"
+  expect parsed(choice_on(`a or "x"`)) == `syntax: expected a name; 1:12 ["]`
+  expect parsed(`{{> f(a or "x")}}`) == "syntax: expected a comma or a closing parenthesis; 1:9 [o]"
+
+  rest = each(`"x"`, `order "x"`, "\u{c}")
+  expect parsed(tag("a {rest}")) == "syntax: expected the end of the tag; 1:5 [{rest[..1]}]"
 }
 
 test "a name may begin with a keyword, and a field may be one" {
   expect parsed(`{{#if notes or order.not}}{{elsewhere}}{{/if}}`)
     == "if([notes / order.not]: elsewhere | )"
-  expect parsed(`{{#each as x}}{{/each}}`) == `1:9: expected a name, but "as" is a keyword`
+  expect parsed(`{{#each as x}}{{/each}}`)
+    == `syntax: expected a name, but "as" is a keyword; 1:9 [as]`
 }
 
 test "a mistake in a block is located" {
-  expect parsed(`a{{#if b}}c`) == `1:2: this block is never closed by {{/if}}`
-  expect parsed(`a{{/each}}`) == `1:2: this {{/each}} isn't inside a block`
-  expect parsed(`{{else}}`) == `1:1: this {{else}} isn't inside a block`
-  expect parsed(`{{#if a}}{{else}}{{else}}{{/if}}`) == `1:18: expected {{/if}}, but found {{else}}`
+  expect parsed(`a{{#if b}}c`) == `syntax: this block is never closed by {{/if}}; 1:2 [{{#if b}}]`
+  expect parsed(`a{{/each}}`) == `syntax: this {{/each}} isn't inside a block; 1:2 [{{/each}}]`
+  expect parsed(`{{else}}`) == `syntax: this {{else}} isn't inside a block; 1:1 [{{else}}]`
+  expect parsed(`{{#if a}}{{else}}{{else}}{{/if}}`)
+    == `syntax: expected {{/if}}, but found {{else}}; `
+      + `1:18 [{{else}}]; 1:1 [{{#if a}}] the block opens here`
   expect parsed(`{{#each a as b}}{{else if c}}{{/each}}`)
-    == `1:17: expected {{/each}}, but found {{else if}}`
-  expect parsed(`{{#each a}}{{/each}}`) == `1:10: expected "as" and a name for each item`
-  expect parsed(`{{#iffy a}}`) == `1:4: expected "each" or "if" or "fragment"`
-  expect parsed(`{{#if (a or b}}`) == "1:14: expected a closing parenthesis"
-  expect parsed(`{{#if a and}}`) == "1:12: expected a name"
+    == `syntax: expected {{/each}}, but found {{else if}}; `
+      + `1:17 [{{else if c}}]; 1:1 [{{#each a as b}}] the block opens here`
+  expect parsed(`{{#each a}}{{/each}}`)
+    == `syntax: expected "as" and a name for each item; 1:10 [}]`
+  expect parsed(`{{#iffy a}}`) == `syntax: expected "each" or "if" or "fragment"; 1:4 [i]`
+  expect parsed(`{{#if (a or b}}`) == "syntax: expected a closing parenthesis; 1:14 [}]"
+  expect parsed(`{{#if a and}}`) == "syntax: expected a name; 1:12 [}]"
 }
 
 test "a wrong closing tag shows the opening one too" {
-  _ = parse(`{{#if a}} {{#each b as c}} {{/if}}`) catch problem {
-    expect problem.labels.map(label => label.span.column) == [28, 11]
-    return
-  }
-
-  expect false
+  expect parsed(`{{#if a}} {{#each b as c}} {{/if}}`)
+    == `syntax: expected {{/each}}, but found {{/if}}; `
+      + `1:28 [{{/if}}]; 1:11 [{{#each b as c}}] the block opens here`
 }
 
 test "nesting has a limit, but a chain doesn't" {
   _ = parse(`{{#if a}}`.repeat(64) + `{{/if}}`.repeat(64))
-  expect parsed(`{{#if a}}`.repeat(65)) == "1:577: blocks can't be nested more than 64 deep"
+  expect parsed(`{{#if a}}`.repeat(65))
+    == `too_deep: blocks can't be nested more than 64 deep; 1:577 [{{#if a}}]`
 
   _ = parse(`{{#if ` + "not ".repeat(64) + `a}}{{/if}}`)
-  expect parsed(`{{#if ` + each("(", "not ").repeat(65) + "a}}")
-    == "1:1: conditions can't be nested more than 64 deep"
+  deep = `{{#if ` + each("(", "not ").repeat(65) + "a}}"
+  expect parsed(deep) == "too_deep: conditions can't be nested more than 64 deep; 1:1 [{deep}]"
 
   _ = parse(`{{#if a` + " and a".repeat(100) + "}}" + `{{else if a}}`.repeat(100) + `{{/if}}`)
 }
@@ -288,11 +251,14 @@ test "a fragment may have parameters, and may be included before it's defined" {
 }
 
 test "a mistake in a fragment's tag is located" {
-  expect parsed(`{{#fragment f(a, a)}}`) == `1:18: two parameters are named "a"`
-  expect parsed(`{{> f(a b)}}`) == "1:9: expected a comma or a closing parenthesis"
-  expect parsed(`{{> f(a,)}}`) == "1:9: expected a name"
-  expect parsed(`{{#if a}}{{#fragment f}}`) == "1:10: a fragment can't be defined inside a block"
-  expect parsed(`{{#fragment f}}{{else}}`) == `1:16: expected {{/fragment}}, but found {{else}}`
+  expect parsed(`{{#fragment f(a, a)}}`) == `syntax: two parameters are named "a"; 1:18 [a]`
+  expect parsed(`{{> f(a b)}}`) == "syntax: expected a comma or a closing parenthesis; 1:9 [b]"
+  expect parsed(`{{> f(a,)}}`) == "syntax: expected a name; 1:9 [)]"
+  expect parsed(`{{#if a}}{{#fragment f}}`)
+    == `syntax: a fragment can't be defined inside a block; 1:10 [{{#fragment f}}]`
+  expect parsed(`{{#fragment f}}{{else}}`)
+    == `syntax: expected {{/fragment}}, but found {{else}}; `
+      + `1:16 [{{else}}]; 1:1 [{{#fragment f}}] the block opens here`
 }
 
 // A piece of a template, and the outline that it was written from.
