@@ -19,6 +19,8 @@ pub fn told(source: Str, provided: Str) -> List<Text> {
   analyze(source).disagreements(Record.parse(provided)).flat_map(problem => report(problem, source))
 }
 
+pub fn tag(inside: Str) -> Text { "\{\{{inside}}}" }
+
 // A problem's kind, path and message, and then a line for each of its labels.
 fn report(problem: Problem, source: Str) -> List<Text> {
   subject = problem.path.map(path => " {path}") else ""

@@ -3,6 +3,7 @@
 
 import random { Rng }
 import templateshape { Record, Shape }
+import ./helpers { tag }
 
 // What templates compare with, and what shapes list.
 pub const sample_values: List<Text> = ["a", "b", "c"]
@@ -107,8 +108,6 @@ fn Writer.node(edit self, depth: Int) -> Text {
 fn Writer.otherwise(edit self, depth: Int) -> Text {
   if @rng.below(3) == 0 { tag("else") + @nodes(depth) } else { "" }
 }
-
-fn tag(inside: Str) -> Text { "\{\{{inside}}}" }
 
 // Now and then it's a list that the notation would refuse.
 fn listed_text(edit rng: Rng) -> Shape {
