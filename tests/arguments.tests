@@ -1,5 +1,6 @@
 // Which argument a problem shows, when its use begins with a fragment's parameter.
 
+import templateshape { Record, Span, analyze }
 import ./helpers { needed, told }
 
 const show = `{{#fragment show(x)}}{{x}}{{/fragment}}`
@@ -21,6 +22,26 @@ test "a conflict shows the argument too" {
     == "conflict nick: nick can't be both printed as text and looped over as a list; "
       + `1:24 [x] printed as text, passed at 2:47 [nick], included at 3:1 [{{> footer}}]; `
       + "3:21 [nick] looped over as a list"
+}
+
+test "each record on the way to a value shows the argument too" {
+  source = [
+    `{{#fragment hi(u)}}{{u.name}}{{/fragment}}`,
+    `{{#fragment top}}{{> hi(order.buyer)}}{{/fragment}}`,
+    `{{> top}}`,
+  ].join("\n")
+  provided = `{order: {buyer: {name: text?}?}}`
+  expect told(source, provided) == [
+    "may_be_absent order.buyer: order.buyer may be absent, but is used without a test for it",
+    `1:22 [u] used as a record, passed at 2:25 [order.buyer], included at 3:1 [{{> top}}]`,
+    "may_be_absent order.buyer.name: order.buyer.name may be absent, but is used without a test for it",
+    `1:22 [u.name] printed as text, passed at 2:25 [order.buyer], included at 3:1 [{{> top}}]`,
+  ]
+
+  for problem in analyze(source).disagreements(Record.parse(provided)) {
+    expect problem.labels[0].passed_at == Span { start: 67, end: 78, line: 2, column: 25 }
+    expect problem.labels[0].included_at == Span { start: 95, end: 104, line: 3, column: 1 }
+  }
 }
 
 const row = `{{#fragment row(v)}}{{> show(v)}}{{/fragment}}`

@@ -87,6 +87,15 @@ test "a conflict inside a fragment shows the include that leads to it" {
       + `1:62 [y] printed as text, included at 1:78 [{{> f(a)}}]; 1:96 [a] looped over as a list`
 }
 
+test "a fragment's conflict is only found once it's included" {
+  fragment = `{{#fragment f}}{{a}}{{#each a as x}}{{/each}}{{/fragment}}`
+  expect needed(fragment) == `{}`
+  expect needed(fragment + `{{> f}}`)
+    == "conflict a: a can't be both printed as text and looped over as a list; "
+      + `1:18 [a] printed as text, included at 1:59 [{{> f}}]; `
+      + `1:29 [a] looped over as a list, included at 1:59 [{{> f}}]`
+}
+
 // Each of the fragments f1 to fN includes the one before it `times` times.
 fn chain(length: Int, times: Int) -> Text {
   var source = `{{#fragment f0}}{{a}}{{/fragment}}`

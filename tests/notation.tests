@@ -45,3 +45,18 @@ test "a list of values can't be empty, or have an empty value or a repeat" {
   expect refusal(each(`{s: text("a" "b")}`, `{s: text("a"}`, `{s: text?("a")}`, `{s: flag("a")}`))
     != "accepted"
 }
+
+fn with_field(name: Text, shape: Shape) -> Record {
+  Record { fields: Map.of_pairs([(name, shape)]) }
+}
+
+test "a built shape may not read back, or may read back as another" {
+  expect "{with_field("first name", :text)}" == `{first name: text}`
+  expect refusal(`{first name: text}`) != "accepted"
+
+  expect "{with_field("a: text, b", :text)}" == `{a: text, b: text}`
+  expect Record.parse(`{a: text, b: text}`).fields.keys() == ["a", "b"]
+
+  one_value = with_field("s", :one_of(Set.of([`x", "y`])))
+  expect Record.parse("{one_value}") == with_field("s", :one_of(Set.of(["x", "y"])))
+}

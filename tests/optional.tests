@@ -1,4 +1,4 @@
-import ./helpers { needed }
+import ./helpers { needed, told }
 
 test "a field is optional if every use is guarded" {
   expect needed(`{{#if a}}{{a}}{{/if}}{{#if a}}{{a}}{{/if}}`) == `{a: text?}`
@@ -36,6 +36,15 @@ test "guards follow and, or and not" {
   expect needed(`{{#if not a or not a.b}}{{else}}{{a.b}}{{/if}}`) == `{a: {b: text?}?}`
   expect needed(`{{#if not a and not b}}{{else}}{{a}}{{/if}}`) == `{a: text, b: flag?}`
   expect needed(`{{#if a or a.b}}{{/if}}`) == `{a: {b: flag?}}`
+}
+
+test "a guard is missed if it only follows from two operands together" {
+  source = `{{#if (a or b) and not a}}{{b}}{{/if}}`
+  expect needed(source) == `{a: flag?, b: text}`
+  expect told(source, `{a: text?, b: text?}`) == [
+    "may_be_absent b: b may be absent, but is used without a test for it",
+    "1:29 [b] printed as text",
+  ]
 }
 
 test "a later branch knows that the earlier conditions failed" {

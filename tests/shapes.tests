@@ -73,6 +73,12 @@ test "a path that's compared and looped over is an error that shows both uses" {
       + "1:7 [tags] compared as text; 1:37 [tags] looped over as a list"
 }
 
+test "a conflict shows just the first use that has a kind, and the first that clashes with it" {
+  expect needed(`{{a}}{{#if a == "x"}}{{/if}}{{#each a as x}}{{/each}}`)
+    == "conflict a: a can't be both printed as text and looped over as a list; "
+      + "1:3 [a] printed as text; 1:37 [a] looped over as a list"
+}
+
 test "data can't nest without limit" {
   deepest = "a" + ".a".repeat(63)
   expect needed(`{{` + deepest + "}}") == `{a: `.repeat(64) + "text" + "}".repeat(64)

@@ -1,8 +1,10 @@
 import templateshape { Span, parse }
-import ./helpers { parsed, tag }
+import ./helpers { needed, parsed, tag }
 
 const unclosed_quote = "expected a closing quote before the tag ends, and quoted text can't hold }}"
 const unclosed_comment = "this comment isn't closed by --}} before the next one opens"
+
+fn choice_on(condition: Str) -> Text { tag("#if {condition}") + tag("/if") }
 
 test "text, variables and comments" {
   expect parsed("") == ""
@@ -54,6 +56,29 @@ test "a tag that ends inside quotes is told so, even just after they open" {
   expect parsed(`{{#if a == "}}"}}{{/if}}`) == "syntax: {unclosed_quote}; 1:13 [}]"
   expect parsed(`{{a or "x}}y"}}`) == "syntax: {unclosed_quote}; 1:10 [}]"
   expect parsed(`{{"{{"}}name}}`) == `'{{' 'name}}'`
+}
+
+test "where no quotes may open, the message says what was expected instead" {
+  expect parsed(`{{#if "a}}`) == `syntax: expected a name; 1:7 ["]`
+  expect parsed(`{{a "b}}`) == `syntax: expected the end of the tag; 1:5 ["]`
+}
+
+test "a form feed is only skipped where a keyword is looked for, apart from a fallback's or" {
+  expect parsed(tag("\u{c}a")) == "a"
+  expect parsed(choice_on("a\u{c}")) == "if(a:  | )"
+  expect parsed(tag("a\u{c}")) == "syntax: expected the end of the tag; 1:4 [\u{c}]"
+  expect parsed(tag("a\u{c}or \"x\"")) == "syntax: expected the end of the tag; 1:4 [\u{c}]"
+  expect parsed(tag("a or \"x\"\u{c}")) == "syntax: expected the end of the tag; 1:11 [\u{c}]"
+}
+
+test "a comment ends at the first braces that can close it, even if that leaks or swallows text" {
+  (source, tree) = each(
+    (`A{{! {"a":{"b":1}} }}B`, `'A' comment( {"a":{"b":1) ' }}B'`),
+    (`A{{!--}} x --}}B`, "'A' comment() ' x --}}B'"),
+    (`A{{! open } text {"a":{"b":1}}B`, `'A' comment( open } text {"a":{"b":1) 'B'`),
+  )
+
+  expect parsed(source) == tree and needed(source) == `{}`
 }
 
 test "an unclosed comment can't swallow the next tag" {
@@ -129,8 +154,6 @@ test "a comparison has the places of its sign and both sides" {
   expect second.right is :path(path)
     and path.span == Span { start: 24, end: 25, line: 2, column: 4 }
 }
-
-fn choice_on(condition: Str) -> Text { tag("#if {condition}") + tag("/if") }
 
 test "a mistake in a comparison says how to write it" {
   expect parsed(choice_on(each(`a = "x"`, `a =b`)))
