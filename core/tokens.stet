@@ -79,7 +79,7 @@ fn TagReader.token(edit self) -> Token {
   claim if fails Problem(problem) { problem.lies_in(@locator.source) }
 
   if @eat("!") { return :node(:comment(@comment())) }
-  if @eat(`"`) { return :node(:literal(@quoted())) }
+  if @literal() is some(literal) { return :node(:literal(literal)) }
   if @eat(">") { return :node(:include(@include())) }
   if @eat("#") { return @opening() }
   if @eat("/") { return :divider(:close(@block())) }
@@ -107,22 +107,18 @@ fn TagReader.fallback(edit self) -> Fallback? fails Problem {
 
   claim if fails Problem(problem) { problem.lies_in(@locator.source) }
 
-  // `eat_keyword` would let a tag end with a form feed, since it skips those too.
+  // `eat_keyword` skips form feeds, even if it then finds no keyword. None may follow a printed
+  // path, so it's only called once a name is known to be next.
   @skip_spaces()
-  var ahead = @input
-  if eat_name(edit ahead) != "or" { return none }
-  @input = ahead
+  if not (is_at_name(@input) and @eat_keyword("or")) { return none }
+
   spec after_or = @position()
   @skip_spaces()
   prove tree.has_no_quote(@locator.source, after_or, @position())
-  if not @input.eat(`"`) {
-    fail @expected(`a fallback in double quotes, as in a or "none"`)
-  }
-
-  opening_quote = @span_from(@position() - 1)
-  text: Text = @input.eat_until('"')
-  @close_quote()
-  Fallback { text, span: Span { ..opening_quote, end: @position() } }
+  start = @position()
+  text = @text_in_quotes(may_be_empty: true)
+    else fail @expected(`a fallback in double quotes, as in a or "none"`)
+  Fallback { text, span: @span_from(start) }
 }
 
 fn TagReader.block(edit self) -> Block {
@@ -271,13 +267,11 @@ fn TagReader.sign(edit self) -> Sign? fails Problem {
 fn TagReader.right_side(edit self) -> RightSide fails Problem {
   @skip_spaces()
   if is_at_name(@input) { return :path(@path()) }
-  if not @eat(`"`) {
-    fail @expected(`a path, or text in double quotes, as in "paid" or "1"`)
-  }
 
-  opening_quote = @span_from(@position() - 1)
-  text = @quoted().text
-  :quoted(Quoted { text, span: Span { ..opening_quote, end: @position() } })
+  start = @position()
+  text = @text_in_quotes(may_be_empty: false)
+    else fail @expected(`a path, or text in double quotes, as in "paid" or "1"`)
+  :quoted(Quoted { text, span: @span_from(start) })
 }
 
 fn TagReader.comment(edit self) -> Comment {
@@ -315,21 +309,29 @@ fn has_tag_starting(text: Str, symbol: Str) -> Bool {
   })
 }
 
-// Reads what follows an opening quote. Quotes are how a template prints two opening braces.
-fn TagReader.quoted(edit self) -> Literal {
+// Quotes are how a template prints two opening braces. A literal's span covers only what's sent, so
+// unlike that of a fallback or a comparison's text, it leaves the quotes out.
+fn TagReader.literal(edit self) -> Literal? fails Problem {
+  @skip_spaces()
   start = @position()
-  text: Text = @input.eat_until('"')
-  if text.is_empty() and not @input.is_at_end() { fail @expected("some text between the quotes") }
-  span = @span_from(start)
-  @close_quote()
-  Literal { text, span }
+  text = try @text_in_quotes(may_be_empty: false)
+  Literal { text, span: @locator.span(start + 1, @position() - 1) }
 }
 
-// A tag ends at its first "}}", even inside quotes.
-fn TagReader.close_quote(edit self) fails Problem {
+// Reads both quotes and returns what's between them, or returns none if no quote opens here.
+fn TagReader.text_in_quotes(edit self, may_be_empty: Bool) -> Text? fails Problem {
+  if not @input.eat(`"`) { return none }
+  if not may_be_empty and @input.peek_byte() == '"' {
+    fail @expected("some text between the quotes")
+  }
+
+  // A tag ends at its first "}}", even inside quotes.
+  text: Text = @input.eat_until('"')
   if not @input.eat(`"`) {
     fail @expected("a closing quote before the tag ends, and quoted text can't hold }}")
   }
+
+  text
 }
 
 fn TagReader.path(edit self) -> DataPath {

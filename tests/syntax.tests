@@ -29,6 +29,11 @@ test "quoted text prints braces, and is never trimmed" {
   expect parsed(`{{"{{"}}a}} {{~ " " ~}} b`) == `'{{' 'a}}' ' ' 'b'`
 }
 
+test "the place of quoted text that's printed leaves out its quotes" {
+  expect parse(`{{ "é" }}`) is [:literal(literal)]
+    and literal.span == Span { start: 4, end: 6, line: 1, column: 5 }
+}
+
 test "a span has byte offsets, and a column that counts characters" {
   nodes = parse("x\r\né " + `{{~ a.b }}`)
   expect nodes[0] is :literal(literal)
