@@ -1,13 +1,14 @@
 // Reads what's inside one tag.
 
 import scan
+import ./comments { read_comment }
 import ./lexer { Tag, whitespace }
 import ./names { eat_name, is_at_name, name_bytes }
 import ./problem { Problem }
 import ./span { Locator, Span }
 import ./tree {
-  Comment, Comparison, Condition, DataPath, Fallback, Include, Literal, Node, Quoted, RightSide,
-  Sign, Variable, max_nesting,
+  Comparison, Condition, DataPath, Fallback, Include, Literal, Node, Quoted, RightSide, Sign,
+  Variable, max_nesting,
 }
 
 const keywords = ["and", "as", "else", "not", "or"]
@@ -78,7 +79,7 @@ fn TagReader.token(edit self) -> Token {
 
   claim if fails Problem(problem) { problem.lies_in(@locator.source) }
 
-  if @eat("!") { return :node(:comment(@comment())) }
+  if @eat("!") { return :node(:comment(read_comment(@eat_rest(), @tag))) }
   if @literal() is some(literal) { return :node(:literal(literal)) }
   if @eat(">") { return :node(:include(@include())) }
   if @eat("#") { return @opening() }
@@ -274,41 +275,6 @@ fn TagReader.right_side(edit self) -> RightSide fails Problem {
   :quoted(Quoted { text, span: @span_from(start) })
 }
 
-fn TagReader.comment(edit self) -> Comment {
-  text = @input.eat_chars_while(_ => true)
-  if text.strip_prefix("--") is some(long) {
-    // This one is either unclosed and has swallowed text, or would leak its end into the message.
-    if leaves_comment_open(long) {
-      fail problem.at(@tag, :syntax, "this comment isn't closed by --}} before the next one opens")
-    }
-
-    return Comment { text: long.trim_suffix("--"), tag: @tag }
-  }
-
-  // This one is either unclosed and has swallowed a tag, or would leak its end into the message.
-  if text.contains(`{{`) {
-    fail problem.at(@tag, :syntax, `a comment with a tag in it is written {{!-- like this --}}`)
-  }
-
-  Comment { text, tag: @tag }
-}
-
-// Whether a comment opens in this text of a long comment, and would have to share its end. A long
-// one always would, and a short one would unless "}}" follows it.
-fn leaves_comment_open(text: Str) -> Bool {
-  last_stretch = text.cut_last_text("}}").1 else text
-  has_tag_starting(text, "!--") or has_tag_starting(last_stretch, "!")
-}
-
-// Any run of two or more braces opens a tag.
-fn has_tag_starting(text: Str, symbol: Str) -> Bool {
-  after_braces = text.cut_text(`{{`).1 else return false
-  after_braces.split_text(`{{`).any(rest => {
-    inside = rest.trim_start_chars(`{`).trim_prefix("~")
-    inside.trim_start_chars(whitespace).starts_with(symbol)
-  })
-}
-
 // Quotes are how a template prints two opening braces. A literal's span covers only what's sent, so
 // unlike that of a fallback or a comparison's text, it leaves the quotes out.
 fn TagReader.literal(edit self) -> Literal? fails Problem {
@@ -375,6 +341,8 @@ fn TagReader.eat(edit self, symbol: Str) -> Bool {
   @skip_spaces()
   @input.eat(symbol)
 }
+
+fn TagReader.eat_rest(edit self) -> Str { @input.eat_chars_while(_ => true) }
 
 fn TagReader.eat_keyword(edit self, keyword: Str) -> Bool {
   @input.eat_keyword(keyword, name_bytes)
