@@ -8,7 +8,7 @@ import ./problem { Label, Problem, ProblemKind }
 import ./rules { Route, shape_at }
 import ./shape { Record, Shape }
 import ./tree { max_nesting }
-import ./usage { Kind, Usage, Use }
+import ./usage { Kind, Occurrence, Usage, Use }
 
 // What's provided at one path. A flag has no kind.
 data Offer { kind: Kind?, is_optional: Bool }
@@ -107,15 +107,16 @@ fn judge_comparisons(needs: Needs, provided: Record) -> List<Finding> {
 
   shapes = equality.shapes_of_slots(needs, provided)
   var findings = List<Finding>()
-  for sides, uses in needs.comparisons {
-    invariant every done, done_uses in needs.comparisons {
-      _rest.has(done) or are_told(needs, provided, done, done_uses, findings)
+  for sides, occurrences in needs.comparisons {
+    invariant every done, done_occurrences in needs.comparisons {
+      _rest.has(done) or are_told(needs, provided, done, done_occurrences, findings)
     }
 
     message = equality.why_never_equal(needs, sides, shapes, proof_only(provided)) else continue
     path = needs.path_of(sides.left)
-    problem = Problem { kind: :never_equal, message, labels: labels_of(uses), path }
-    findings.push(Finding { problem, first_use: uses[0].number })
+    labels = without_repeats(occurrences.map(at => at.label(:compared)))
+    problem = Problem { kind: :never_equal, message, labels, path }
+    findings.push(Finding { problem, first_use: occurrences[0].number })
   }
 
   findings
@@ -172,21 +173,21 @@ fn Mismatch.finding(self, take path: Text, usage: Usage, offer: Offer?) -> Findi
   }
 
   causes = usage.uses.filter(use => @is_caused_by(use))
-  labels = labels_of(causes)
-  Finding { problem: Problem { kind: @kind, message, labels, path }, first_use: causes[0].number }
+  labels = without_repeats(causes.map(use => use.label()))
+  Finding {
+    problem: Problem { kind: @kind, message, labels, path },
+    first_use: causes[0].at.number,
+  }
 }
 
 // A fragment that another includes twice has each of its uses twice, but they're shown once unless
 // their arguments differ.
-fn labels_of(uses: [Use]) -> List<Label> {
-  claim result.is_empty() == uses.is_empty()
-  claim every label in result {
-    any use in uses { use.label() == label }
-  }
+fn without_repeats(labels: [Label]) -> List<Label> {
+  claim result.is_empty() == labels.is_empty()
+  claim every label in result { labels.has(label) }
+  claim every label in labels { result.has(label) }
 
-  claim every use in uses { result.has(use.label()) }
-
-  Set.of(uses.map(use => use.label())).keys()
+  Set.of(labels).keys()
 }
 
 fn Mismatch.is_caused_by(self, use: Use) -> Bool {

@@ -95,7 +95,7 @@ spec fn are_told(
   needs: Needs,
   provided: Record,
   sides: Sides,
-  uses: [Use],
+  occurrences: [Occurrence],
   findings: [Finding],
 ) -> Bool {
   if rules.is_never_equal(
@@ -104,8 +104,8 @@ spec fn are_told(
     partner_of(needs.slots, sides.right),
   ) {
     any finding in findings {
-      every use in uses {
-        rules.tells_of(finding.problem, :pairing(pairing_of(needs.slots, sides, use)))
+      every at in occurrences {
+        rules.tells_of(finding.problem, :pairing(pairing_of(needs.slots, sides, at)))
       }
     }
   }

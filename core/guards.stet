@@ -1,12 +1,7 @@
 // Works out which values a condition guards.
 
-import ./needs { SlotId }
+import ./needs { Side, Value }
 import ./tree { Sign }
-
-// One value at the time of rendering. Two nested loops over a list share its item's slot, but a
-// test of one's item says nothing about the other's. So `origin` is the depth of the loop whose
-// item the value is a part of, and is 0 outside any item.
-internal data Value { slot: SlotId, origin: Int }
 
 // A condition with its paths looked up, since two paths may stand for one value.
 internal type Formula =
@@ -15,8 +10,6 @@ internal type Formula =
   | negated(Formula)
   | all_of(List<Formula>)
   | any_of(List<Formula>)
-
-internal type Side = value(Value) | quoted(Text)
 
 // Returns values whose tests must have passed for the formula to come out as `outcome`.
 internal fn passed_tests(formula: Formula, outcome: Bool) -> Set<Value> {

@@ -6,8 +6,8 @@
 part infer_proofs
 
 import ./fragments { Fragments, are_matched }
-import ./guards { Formula, Side, Value }
-import ./needs { Counterpart, Needs, Sides }
+import ./guards { Formula }
+import ./needs { Needs, Side, Value }
 import ./problem { Problem }
 import ./rules { Demand, PathUse, Place, Scope, Variables }
 import ./span { Span }
@@ -15,7 +15,7 @@ import ./tree {
   Branch, Choice, Comparison, Condition, DataPath, Fragment, Include, Loop, Node, lie_in,
   max_nesting,
 }
-import ./usage { Role, Use }
+import ./usage { Occurrence, Role, Use }
 
 // What a variable stands for. Only a parameter can have a `passed_at`, which is as in a Label.
 data Binding { value: Value, is_parameter: Bool, passed_at: Span? = none }
@@ -28,7 +28,7 @@ type Walker {
   included_at: Span? = none,
   depth: Int = 0,                         // Counts the blocks and includes around this point.
   variables: Map<Text, Binding> = Map(),  // Any other name is a field of the root.
-  uses_seen: Int = 0,
+  occurrences: Int = 0,
   guarded: Set<Value> = Set(),    // The values whose tests have passed on the way here.
   guard_order: List<Value> = [],  // The same values, so that the newest can be dropped.
 }
@@ -289,24 +289,9 @@ fn Walker.walk_comparison(edit self, comparison: Comparison, scope: ProofOnly<Sc
     :quoted(quoted) => :quoted(quoted.text)
   }
 
-  counterpart: Counterpart = match right {
-    :value(value) => :slot(value.slot)
-    :quoted(text) => :quoted(text)
-  }
-
-  @needs.add_comparison(
-    Sides { left: left.slot, right: counterpart },
-    Use {
-      role: :compared,
-      span: comparison.right.span(),
-      included_at: @included_at,
-      passed_at: @variables.get(comparison.left.names[0])?.passed_at,
-      is_guarded: false,
-      number: @uses_seen,
-    },
-  )
-
-  @uses_seen += 1
+  passed_at = @variables.get(comparison.left.names[0])?.passed_at
+  at = @next_occurrence(comparison.right.span(), passed_at)
+  @needs.add_comparison(left, right, at)
   :compared(left, comparison.sign, right)
 }
 
@@ -469,14 +454,12 @@ fn Walker.add_use(
   claim if succeeds { has_used(@needs, value, role) }
   claim if fails Problem(problem) { (old self).may_report(problem, demands) }
 
-  @needs.add_use(value.slot, Use {
-    role,
-    span,
-    included_at: @included_at,
-    passed_at,
-    is_guarded: @guarded.has(value),
-    number: @uses_seen,
-  })
+  at = @next_occurrence(span, passed_at)
+  @needs.add_use(value.slot, Use { role, at, is_guarded: @guarded.has(value) })
+}
 
-  @uses_seen += 1
+fn Walker.next_occurrence(edit self, span: Span, passed_at: Span?) -> Occurrence {
+  number = @occurrences
+  @occurrences += 1
+  Occurrence { span, included_at: @included_at, passed_at, number }
 }

@@ -7,7 +7,7 @@ import ./rules { Demand, Pairing, Partner, Route, use_of }
 import ./shape { Record, Shape }
 import ./span { Span }
 import ./tree { max_nesting }
-import ./usage { Conflict, Usage, Use }
+import ./usage { Conflict, Occurrence, Usage, Use }
 
 internal type SlotId = index of Needs.slots
 
@@ -22,14 +22,23 @@ internal type Slot {
   internal readonly route: ProofOnly<Route>,
 }
 
-// What's compared, whatever the sign.
+// One value at the time of rendering. Two nested loops over a list share its item's slot, but a
+// test of one's item says nothing about the other's. So `origin` is the depth of the loop whose
+// item the value is a part of, and is 0 outside any item.
+internal data Value { slot: SlotId, origin: Int }
+
+// The right side of a comparison, with its path looked up.
+internal type Side = value(Value) | quoted(Text)
+
+// What's compared, whatever the sign. It has slots and not values, since whether two sides could be
+// equal doesn't depend on which of a list's items they're in.
 internal data Sides { left: SlotId, right: Counterpart }
 internal type Counterpart = slot(SlotId) | quoted(Text)
 
-// `comparisons` has a use for each time that two sides are compared, which covers the right one.
+// `comparisons` has each time that two sides are compared, with a span that covers the right one.
 pub type Needs {
   internal readonly slots: List<Slot>,
-  internal readonly comparisons: Map<Sides, List<Use>> = Map(),
+  internal readonly comparisons: Map<Sides, List<Occurrence>> = Map(),
   internal readonly ids: ProofOnly<SpecMap<Route, SlotId>>,
   pub readonly demands: ProofOnly<List<Demand>>,
   pub readonly source: ProofOnly<List<u8>>,
@@ -72,22 +81,24 @@ pub type Needs {
   }
 
   // The same goes for the comparisons of each two sides.
-  claim every sides, uses in @comparisons { are_slots(@slots, sides) and uses.size > 0 }
-  claim every sides, uses in @comparisons {
-    every use in uses {
-      @demands.has(:pairing(pairing_of(@slots, sides, use))) and use.lies_in(@source)
+  claim every sides, occurrences in @comparisons {
+    are_slots(@slots, sides) and occurrences.size > 0
+  }
+  claim every sides, occurrences in @comparisons {
+    every at in occurrences {
+      @demands.has(:pairing(pairing_of(@slots, sides, at))) and at.lies_in(@source)
     }
   }
   claim every demand in @demands {
     if demand is :pairing(wanted) {
-      any sides, uses in @comparisons {
-        any use in uses { pairing_of(@slots, sides, use) == wanted }
+      any sides, occurrences in @comparisons {
+        any at in occurrences { pairing_of(@slots, sides, at) == wanted }
       }
     }
   }
 
   claim every slot in @slots {
-    every use in slot.usage.uses { use.lies_in(@source) }
+    every use in slot.usage.uses { use.at.lies_in(@source) }
   }
 
 internal fn Needs.new(source: ProofOnly<List<u8>>) -> Needs {
@@ -149,7 +160,7 @@ internal fn Needs.child(
 internal fn Needs.add_use(edit self, id: SlotId, use: Use) fails Problem {
   spec demands = old @demands + [:use(use_of((old self).route_of(id), use))]
 
-  proved require @has(id) and @route_of(id) != :root and use.lies_in(@source)
+  proved require @has(id) and @route_of(id) != :root and use.at.lies_in(@source)
 
   claim @extends(old self)
   claim if succeeds { @demands == demands }
@@ -166,21 +177,28 @@ internal fn Needs.add_use(edit self, id: SlotId, use: Use) fails Problem {
     rules.is_true_of(problem, demands) and problem.lies_in(@source)
   }
 
-  claim if fails Problem(problem) { problem.shows_include(use.included_at) }
+  claim if fails Problem(problem) { problem.shows_include(use.at.included_at) }
 
   @slots[id].usage.add(use) catch conflict { fail conflict_problem(@path_of(id), conflict) }
   @demands = proof_only(@demands + [:use(use_of(@slots[id].route, use))])
 }
 
-internal fn Needs.add_comparison(edit self, sides: Sides, use: Use) {
-  spec demands = old @demands + [:pairing(pairing_of(old @slots, sides, use))]
+internal fn Needs.add_comparison(edit self, left: Value, right: Side, at: Occurrence) {
+  spec demands = old @demands + [:pairing(pairing_of(old @slots, sides_of(left, right), at))]
 
-  proved require are_slots(@slots, sides) and use.lies_in(@source)
+  proved require are_slots(@slots, sides_of(left, right)) and at.lies_in(@source)
 
   claim @demands == demands
 
-  @comparisons.get_or_insert(sides, []).push(use)
+  @comparisons.get_or_insert(sides_of(left, right), []).push(at)
   @demands = proof_only(demands)
+}
+
+fn sides_of(left: Value, right: Side) -> Sides {
+  match right {
+    :value(value) => Sides { left: left.slot, right: :slot(value.slot) }
+    :quoted(text) => Sides { left: left.slot, right: :quoted(text) }
+  }
 }
 
 fn conflict_problem(path: Str, conflict: Conflict) -> Problem {

@@ -17,12 +17,12 @@ internal spec fn are_slots(slots: [Slot], sides: Sides) -> Bool {
   Int(sides.left) < slots.size and if sides.right is :slot(id) { Int(id) < slots.size }
 }
 
-internal spec fn pairing_of(slots: [Slot], sides: Sides, use: Use) -> Pairing {
+internal spec fn pairing_of(slots: [Slot], sides: Sides, at: Occurrence) -> Pairing {
   Pairing {
     left: slots.get(Int(sides.left))?.route else :root,
     right: partner_of(slots, sides.right),
-    span: use.span,
-    included_at: use.included_at,
+    span: at.span,
+    included_at: at.included_at,
   }
 }
 

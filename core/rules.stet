@@ -314,8 +314,8 @@ internal spec fn use_of(route: Route, use: Use) -> PathUse {
   PathUse {
     route,
     role: use.role,
-    spot: spot_of(use.span),
-    included_at: use.included_at,
+    spot: spot_of(use.at.span),
+    included_at: use.at.included_at,
     is_guarded: use.is_guarded,
   }
 }

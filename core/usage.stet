@@ -21,24 +21,22 @@ pub table Role | kind: Kind? | needs_guard: Bool | note: Str {
   passed       | none        | false             | "passed to a fragment"
 }
 
-// `is_guarded` says that the use is only reached once a test of the same value has passed.
-// `number` counts the uses that the template reaches before it. Spans don't give that order, since
-// a fragment may be defined anywhere.
-pub data Use {
-  role: Role,
-  span: Span,
-  included_at: Span?,
-  passed_at: Span?,
-  is_guarded: Bool,
-  number: Int,
+// One time that the template reaches a place. `included_at` and `passed_at` are as in a Label.
+// `number` counts the occurrences before it. Spans don't give that order, since a fragment may be
+// defined anywhere.
+pub data Occurrence { span: Span, included_at: Span?, passed_at: Span?, number: Int }
+
+pub fn Occurrence.label(self, role: Role) -> Label {
+  Label { span: @span, note: role.note, included_at: @included_at, passed_at: @passed_at }
 }
+
+// `is_guarded` says that the use is only reached once a test of the same value has passed.
+pub data Use { role: Role, at: Occurrence, is_guarded: Bool }
 
 // Whether rendering would go wrong here if the value were absent.
 pub fn Use.needs_value(self) -> Bool { @role.needs_guard and not @is_guarded }
 
-pub fn Use.label(self) -> Label {
-  Label { span: @span, note: @role.note, included_at: @included_at, passed_at: @passed_at }
-}
+pub fn Use.label(self) -> Label { @at.label(@role) }
 
 pub data Conflict { earlier: Use, later: Use }
 
@@ -98,7 +96,7 @@ pub spec fn clash(a: Role, b: Role) -> Bool {
   }
 }
 
-pub spec fn Use.lies_in(self, source: [u8]) -> Bool {
+pub spec fn Occurrence.lies_in(self, source: [u8]) -> Bool {
   @span.lies_in(source)
     and if @included_at is some(tag) { tag.lies_in(source) }
     and if @passed_at is some(argument) { argument.lies_in(source) }
