@@ -17,8 +17,15 @@ import ./tree {
 }
 import ./usage { Occurrence, Role, Use }
 
-// What a variable stands for. Only a parameter can have a `passed_at`, which is as in a Label.
-data Binding { value: Value, is_parameter: Bool, passed_at: Span? = none }
+// What a variable or a path stands for, and what it begins with.
+data Binding { value: Value, head: Head }
+
+// What the first name of a path is. `passed_at` is as in a Label.
+type Head = field | loop_variable | parameter(passed_at: Span?)
+
+fn Head.passed_at(self) -> Span? {
+  if self is :parameter(argument) { argument } else { none }
+}
 
 type Walker {
   fragments: read Fragments,
@@ -164,8 +171,8 @@ fn Walker.pass_arguments(
     invariant are_variables(@needs, parameters, rules.bound(fragment, include, i, scope.variables))
 
     argument = include.arguments[i]
-    value = @use_path(argument, :passed, scope)
-    parameters[name] = Binding { value, is_parameter: true, passed_at: @follow(argument) }
+    passed = @use_path(argument, :passed, scope)
+    parameters[name] = Binding { ..passed, head: :parameter(@follow(argument, passed.head)) }
   }
 
   parameters
@@ -173,11 +180,8 @@ fn Walker.pass_arguments(
 
 // Follows an argument outward for as long as it's just a parameter. Returns none if that ends
 // outside all fragments, where the include that's shown already has it.
-fn Walker.follow(self, argument: DataPath) -> Span? {
-  if argument.names is [name] and @variables.get(name) is some(outer) and outer.is_parameter {
-    return outer.passed_at
-  }
-
+fn Walker.follow(self, argument: DataPath, head: Head) -> Span? {
+  if head is :parameter(outer) and argument.names.size == 1 { return outer }
   if @included_at is none { none } else { argument.span }
 }
 
@@ -190,12 +194,12 @@ fn Walker.walk_loop(edit self, each: Loop, scope: ProofOnly<Scope>) fails Proble
   claim if succeeds { @is_back_in(scope, old self) and @needs.demands == demands }
   claim if fails Problem(problem) { (old self).may_report(problem, demands) }
 
-  list = @use_path(each.list, :looped, scope)
+  list = @use_path(each.list, :looped, scope).value
   slot = @needs.child(list.slot, :item, each.list.span, @included_at)
   item = Value { slot, origin: @depth + 1 }
 
   shadowed = @variables.swap_remove(each.variable)
-  @variables[each.variable] = Binding { value: item, is_parameter: false }
+  @variables[each.variable] = Binding { value: item, head: :loop_variable }
   @walk_inside(each.tag, each.body, proof_only(scope.in_body_of(each)))
   _ = @variables.swap_remove(each.variable)
   if shadowed is some(outer) { @variables[each.variable] = outer }
@@ -262,7 +266,7 @@ fn Walker.walk_condition(edit self, condition: Condition, scope: ProofOnly<Scope
   claim if fails Problem(problem) { (old self).may_report(problem, demands) }
 
   match condition {
-    :test_of(path) => :test_of(@use_path(path, :tested, scope))
+    :test_of(path) => :test_of(@use_path(path, :tested, scope).value)
     :compared(comparison) => @walk_comparison(comparison, scope)
     :negated(inner) => :negated(@walk_condition(inner, scope))
     :all_of(operands) => :all_of(@walk_operands(operands, true, scope))
@@ -285,14 +289,14 @@ fn Walker.walk_comparison(edit self, comparison: Comparison, scope: ProofOnly<Sc
 
   left = @use_path(comparison.left, :compared, scope)
   right: Side = match comparison.right {
-    :path(path) => :value(@use_path(path, :compared, scope))
+    :path(path) => :value(@use_path(path, :compared, scope).value)
     :quoted(quoted) => :quoted(quoted.text)
   }
 
-  passed_at = @variables.get(comparison.left.names[0])?.passed_at
-  at = @next_occurrence(comparison.right.span(), passed_at)
-  @needs.add_comparison(left, right, at)
-  :compared(left, comparison.sign, right)
+  // A never_equal points at the right side, but shows the argument that the left one comes from.
+  at = @next_occurrence(comparison.right.span(), left.head)
+  @needs.add_comparison(left.value, right, at)
+  :compared(left.value, comparison.sign, right)
 }
 
 // An operand is only evaluated if all those before it came out as `continues_on`.
@@ -384,7 +388,7 @@ fn Walker.drop_guards(edit self, kept: Size) {
 }
 
 // Records a use of the path, and of each record on the way to it.
-fn Walker.use_path(edit self, path: DataPath, role: Role, scope: ProofOnly<Scope>) -> Value
+fn Walker.use_path(edit self, path: DataPath, role: Role, scope: ProofOnly<Scope>) -> Binding
     fails Problem {
   spec demands = old @needs.demands + rules.in_path(path, role, scope)
 
@@ -394,19 +398,18 @@ fn Walker.use_path(edit self, path: DataPath, role: Role, scope: ProofOnly<Scope
     @has_stayed_in(scope, old self) and @needs.demands == demands
   }
 
-  claim if succeeds { has_used(@needs, result, role) }
+  claim if succeeds { has_used(@needs, result.value, role) }
   claim if succeeds {
-    stands_for(@needs, result, rules.place_of(path, scope.variables))
+    stands_for(@needs, result.value, rules.place_of(path, scope.variables))
   }
 
+  claim if succeeds { result.head.lies_in(@needs.source) }
   claim if fails Problem(problem) { (old self).may_report(problem, demands) }
 
   first = path.names[0]
   var span = Span { ..path.span, end: path.span.start + first.size }
-  binding = @variables.get(first)
-  passed_at = binding?.passed_at
-  var value = binding?.value
-    else Value { slot: @needs.child(@needs.root(), :field(first), span, @included_at), origin: 0 }
+  start = @look_up(first, span)
+  var value = start.value
   for i, name in path.names[1..] {
     invariant @has_stayed_in(scope, old self)
     invariant @needs.are_fields_used(value.slot) and @needs.have_lists_items(none)
@@ -414,13 +417,20 @@ fn Walker.use_path(edit self, path: DataPath, role: Role, scope: ProofOnly<Scope
     invariant stands_for(@needs, value, rules.place_at(path, i, scope.variables))
     invariant rules.spot_of(span) == rules.use_at(path, i, role, scope).spot
 
-    @add_use(value, :opened, span, passed_at, scope)
+    @add_use(value, :opened, span, start.head, scope)
     span.end += ".".size + name.size
     value.slot = @needs.child(value.slot, :field(name), span, @included_at)
   }
 
-  @add_use(value, role, span, passed_at, scope)
-  value
+  @add_use(value, role, span, start.head, scope)
+  Binding { value, head: start.head }
+}
+
+// Finds what a path's first name stands for.
+fn Walker.look_up(edit self, name: Str, span: Span) -> Binding fails Problem {
+  if @variables.get(name) is some(variable) { return variable }
+  slot = @needs.child(@needs.root(), :field(name), span, @included_at)
+  Binding { value: Value { slot, origin: 0 }, head: :field }
 }
 
 fn Walker.add_use(
@@ -428,7 +438,7 @@ fn Walker.add_use(
   value: Value,
   role: Role,
   span: Span,
-  passed_at: Span?,
+  head: Head,
   scope: ProofOnly<Scope>,
 ) fails Problem {
   spec place = place_of(old @needs, value)
@@ -444,8 +454,7 @@ fn Walker.add_use(
 
   proved require @mirrors(scope) and stands_for(@needs, value, place_of(@needs, value))
   proved require @needs.are_fields_used(value.slot) and @needs.have_lists_items(none)
-  proved require span.lies_in(@needs.source)
-  proved require if passed_at is some(argument) { argument.lies_in(@needs.source) }
+  proved require span.lies_in(@needs.source) and head.lies_in(@needs.source)
 
   claim if succeeds {
     @has_stayed_in(scope, old self) and @needs.demands == demands
@@ -454,12 +463,12 @@ fn Walker.add_use(
   claim if succeeds { has_used(@needs, value, role) }
   claim if fails Problem(problem) { (old self).may_report(problem, demands) }
 
-  at = @next_occurrence(span, passed_at)
+  at = @next_occurrence(span, head)
   @needs.add_use(value.slot, Use { role, at, is_guarded: @guarded.has(value) })
 }
 
-fn Walker.next_occurrence(edit self, span: Span, passed_at: Span?) -> Occurrence {
+fn Walker.next_occurrence(edit self, span: Span, head: Head) -> Occurrence {
   number = @occurrences
   @occurrences += 1
-  Occurrence { span, included_at: @included_at, passed_at, number }
+  Occurrence { span, included_at: @included_at, passed_at: head.passed_at(), number }
 }

@@ -52,11 +52,15 @@ spec fn stands_for(needs: Needs, value: Value, place: Place) -> Bool {
   needs.has(value.slot) and place_of(needs, value) == place and place.route != :root
 }
 
+spec fn Head.lies_in(self, source: [u8]) -> Bool {
+  if self is :parameter(some(argument)) { argument.lies_in(source) }
+}
+
 spec fn are_variables(needs: Needs, bindings: Map<Text, Binding>, variables: Variables) -> Bool {
   every name: Text {
     match (bindings.get(name), variables.get(name)) {
-      (some(binding), some(place)) => stands_for(needs, binding.value, place)
-        and if binding.passed_at is some(argument) { argument.lies_in(needs.source) }
+      (some(binding), some(place)) =>
+        stands_for(needs, binding.value, place) and binding.head.lies_in(needs.source)
       (none, none) => true
       else => false
     }
