@@ -1,14 +1,16 @@
-// Compares what a template needs with what its caller provides.
+// Compares what a template needs with what its caller provides, path by path. Comparisons that can
+// never match are found by never_equal.stet, and only put in order here.
 
 part compare_proofs
 
-import ./equality
-import ./needs { Needs, Sides, SlotId, pairing_of, partner_of }
-import ./problem { Label, Problem, ProblemKind }
+import ./finding { Finding, lie_in }
+import ./needs { Needs, SlotId }
+import ./never_equal
+import ./problem { Problem, ProblemKind }
 import ./rules { Route, shape_at }
 import ./shape { Record, Shape }
 import ./tree { max_nesting }
-import ./usage { Kind, Occurrence, Usage, Use }
+import ./usage { Kind, Usage, Use }
 
 // What's provided at one path. A flag has no kind.
 data Offer { kind: Kind?, is_optional: Bool }
@@ -19,9 +21,6 @@ table Mismatch   | kind: ProblemKind {
   wrong_kind     | :wrong_kind
   may_be_absent  | :may_be_absent
 }
-
-// A problem, and the number of the first use that causes it.
-data Finding { problem: Problem, first_use: Int }
 
 // Returns one problem for each path that disagrees, and for each two sides that can never be equal,
 // in the order that the template reaches them.
@@ -37,8 +36,8 @@ pub fn disagreements(needs: Needs, provided: Record) -> List<Problem> {
 
   var findings = List<Finding>()
   compare_fields(needs, needs.root(), provided, edit findings)
-  findings.append(judge_comparisons(needs, provided))
-  findings.sort_by(finding => finding.first_use)
+  findings.append(never_equal.findings(needs, provided))
+  findings.sort_by(finding => finding.first_cause)
 
   var problems = List<Problem>()
   for finding in take findings { problems.push(take finding.problem) }
@@ -90,38 +89,6 @@ fn compare(needs: Needs, id: SlotId, provided: read Shape?, edit findings: List<
   }
 }
 
-fn judge_comparisons(needs: Needs, provided: Record) -> List<Finding> {
-  claim lie_in(result, needs.source)
-  claim every finding in result {
-    finding.problem.kind == :never_equal
-      and rules.is_deserved(finding.problem, provided, needs.demands)
-  }
-
-  claim every demand in needs.demands {
-    if rules.is_hopeless(provided, demand) {
-      any finding in result { rules.tells_of(finding.problem, demand) }
-    }
-  }
-
-  if needs.comparisons.is_empty() { return [] }
-
-  shapes = equality.shapes_of_slots(needs, provided)
-  var findings = List<Finding>()
-  for sides, occurrences in needs.comparisons {
-    invariant every done, done_occurrences in needs.comparisons {
-      _rest.has(done) or are_told(needs, provided, done, done_occurrences, findings)
-    }
-
-    message = equality.why_never_equal(needs, sides, shapes, proof_only(provided)) else continue
-    path = needs.path_of(sides.left)
-    labels = without_repeats(occurrences.map(at => at.label(:compared)))
-    problem = Problem { kind: :never_equal, message, labels, path }
-    findings.push(Finding { problem, first_use: occurrences[0].number })
-  }
-
-  findings
-}
-
 fn offer_of(shape: Shape) -> Offer {
   claim result.kind == rules.kind_of(shape) and result.is_optional == (shape is :optional(_))
 
@@ -156,38 +123,9 @@ fn mismatch(usage: Usage, provided: Offer?) -> Mismatch? {
 fn Mismatch.finding(self, take path: Text, usage: Usage, offer: Offer?) -> Finding {
   proved require any use in usage.uses { @is_caused_by(use) }
 
-  message = match self {
-    :missing => "{path} isn't provided"
-    :never_provided => if usage.uses.any(use => use.role is :tested) {
-      "{path} is never provided, so a test for it always fails"
-    } else if usage.uses.any(use => use.role is :compared) {
-      "{path} is never provided, so it never equals anything"
-    } else if usage.uses.any(use => use.role is :defaulted) {
-      "{path} is never provided, so its fallback is always printed"
-    } else {
-      "{path} is passed to a fragment, but is never provided"
-    }
-    :wrong_kind =>
-      "{path} is needed as {noun(usage.kind())}, but is provided as {noun(offer?.kind)}"
-    :may_be_absent => "{path} may be absent, but is used without a test for it"
-  }
-
+  message = @message(path, usage, offer)
   causes = usage.uses.filter(use => @is_caused_by(use))
-  labels = without_repeats(causes.map(use => use.label()))
-  Finding {
-    problem: Problem { kind: @kind, message, labels, path },
-    first_use: causes[0].at.number,
-  }
-}
-
-// A fragment that another includes twice has each of its uses twice, but they're shown once unless
-// their arguments differ.
-fn without_repeats(labels: [Label]) -> List<Label> {
-  claim result.is_empty() == labels.is_empty()
-  claim every label in result { labels.has(label) }
-  claim every label in labels { result.has(label) }
-
-  Set.of(labels).keys()
+  Finding.new(@kind, path, message, causes.map(use => use.label()), causes[0].at.number)
 }
 
 fn Mismatch.is_caused_by(self, use: Use) -> Bool {
@@ -196,6 +134,33 @@ fn Mismatch.is_caused_by(self, use: Use) -> Bool {
     :wrong_kind => use.role.kind is not none
     :may_be_absent => use.needs_value()
   }
+}
+
+fn Mismatch.message(self, path: Str, usage: Usage, offer: Offer?) -> Text {
+  match self {
+    :missing => "{path} isn't provided"
+    :never_provided => never_provided_message(path, usage)
+    :wrong_kind =>
+      "{path} is needed as {noun(usage.kind())}, but is provided as {noun(offer?.kind)}"
+    :may_be_absent => "{path} may be absent, but is used without a test for it"
+  }
+}
+
+// A path may have several kinds of use that do without it. The first of these is spoken of.
+fn never_provided_message(path: Str, usage: Usage) -> Text {
+  if usage.has(:tested) {
+    return "{path} is never provided, so a test for it always fails"
+  }
+
+  if usage.has(:compared) {
+    return "{path} is never provided, so it never equals anything"
+  }
+
+  if usage.has(:defaulted) {
+    return "{path} is never provided, so its fallback is always printed"
+  }
+
+  "{path} is passed to a fragment, but is never provided"
 }
 
 fn noun(kind: Kind?) -> Str { kind?.noun else "a flag" }

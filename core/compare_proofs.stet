@@ -83,30 +83,6 @@ proof fn served_slot_agrees(needs: Needs, provided: Record, id: SlotId) {
   }
 }
 
-spec fn lie_in(findings: [Finding], source: [u8]) -> Bool {
-  every finding in findings { finding.problem.lies_in(source) }
-}
-
 spec fn are_mismatches(findings: [Finding]) -> Bool {
   every finding in findings { finding.problem.kind != :never_equal }
-}
-
-spec fn are_told(
-  needs: Needs,
-  provided: Record,
-  sides: Sides,
-  occurrences: [Occurrence],
-  findings: [Finding],
-) -> Bool {
-  if rules.is_never_equal(
-    provided,
-    needs.route_of(sides.left),
-    partner_of(needs.slots, sides.right),
-  ) {
-    any finding in findings {
-      every at in occurrences {
-        rules.tells_of(finding.problem, :pairing(pairing_of(needs.slots, sides, at)))
-      }
-    }
-  }
 }

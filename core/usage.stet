@@ -69,6 +69,8 @@ pub fn Usage.add(edit self, use: Use) fails Conflict {
   @uses.push(use)
 }
 
+pub fn Usage.has(self, role: Role) -> Bool { @uses.any(use => use.role == role) }
+
 // Returns none if a value of any kind will do.
 pub fn Usage.kind(self) -> Kind? {
   claim (result == :text) == @uses.any(use => use.role is :printed | :defaulted | :compared)

@@ -1,15 +1,50 @@
-// Judges whether the sides of a comparison could ever be equal, given what the caller provides.
+// Finds the comparisons whose sides could never be equal, given what the caller provides.
 
-import ./needs { Needs, Sides, SlotId, Step, are_slots, partner_of }
+import ./finding { Finding, lie_in }
+import ./needs { Needs, Sides, SlotId, Step, are_slots, pairing_of, partner_of }
 import ./rules { Route }
 import ./shape { Record, Shape }
+import ./usage { Occurrence }
 
 // A message counts the rest of a longer list.
 const shown_values = 10
 
+// Returns one for each two sides, with a label for each time that they're compared.
+internal fn findings(needs: Needs, provided: Record) -> List<Finding> {
+  claim lie_in(result, needs.source)
+  claim every finding in result {
+    finding.problem.kind == :never_equal
+      and rules.is_deserved(finding.problem, provided, needs.demands)
+  }
+
+  claim every demand in needs.demands {
+    if rules.is_hopeless(provided, demand) {
+      any finding in result { rules.tells_of(finding.problem, demand) }
+    }
+  }
+
+  if needs.comparisons.is_empty() { return [] }
+
+  shapes = shapes_of_slots(needs, provided)
+  var found = List<Finding>()
+  for sides, occurrences in needs.comparisons {
+    invariant every done, done_occurrences in needs.comparisons {
+      _rest.has(done) or are_told(needs, provided, done, done_occurrences, found)
+    }
+
+    if not is_never_equal(needs, sides, shapes, proof_only(provided)) { continue }
+    path = needs.path_of(sides.left)
+    message = message_for(needs, sides, shapes)
+    labels = occurrences.map(at => at.label(:compared))
+    found.push(Finding.new(:never_equal, path, message, labels, occurrences[0].number))
+  }
+
+  found
+}
+
 // What's provided for each slot, when it's present. It's looked up once, since a long name may lead
 // to many comparisons.
-internal fn shapes_of_slots(needs: Needs, provided: Record) -> List<read Shape?> {
+fn shapes_of_slots(needs: Needs, provided: Record) -> List<read Shape?> {
   from provided
 
   claim result.size == needs.slots.size and are_shapes_of(needs, provided, result)
@@ -55,37 +90,36 @@ fn field_of(record: Record, name: Str) -> read Shape? {
   (try record.fields.get(name)).when_present()
 }
 
-// Returns the message for sides that can never be equal. A side that isn't provided as text has a
-// disagreement of its own.
-internal fn why_never_equal(
+// It's false if a side isn't provided as text, since that has a disagreement of its own.
+fn is_never_equal(
   needs: Needs,
   sides: Sides,
   shapes: [read Shape?],
   provided: ProofOnly<Record>,
-) -> Text? {
+) -> Bool {
   proved require are_slots(needs.slots, sides)
   proved require shapes.size == needs.slots.size and are_shapes_of(needs, provided, shapes)
 
-  claim (result is not none) == rules.is_never_equal(
+  claim result == rules.is_never_equal(
     provided,
     needs.route_of(sides.left),
     partner_of(needs.slots, sides.right),
   )
 
-  left = try shapes[Int(sides.left)]
-  right_side = match sides.right {
-    :slot(id) => {
-      right = try shapes[Int(id)]
-      if not never_match(left, right) { return none }
-      described(needs.path_of(id), right)
-    }
-    :quoted(text) => {
-      if not never_match(left, :one_of(Set.of([copy text]))) { return none }
-      in_quotes(text)
-    }
+  left = shapes[Int(sides.left)] else return false
+  match sides.right {
+    :slot(id) => shapes[Int(id)] is some(right) and never_match(left, right)
+    :quoted(text) => never_matches_text(left, text)
   }
+}
 
-  "{described(needs.path_of(sides.left), left)} can never equal {right_side}"
+// Empty text equals nothing.
+fn never_matches_text(shape: Shape, text: Text) -> Bool {
+  match shape {
+    :text => text.is_empty()
+    :one_of(values) => text.is_empty() or not values.has(text)
+    else => false
+  }
 }
 
 // A list that the caller built may have an empty value, which equals nothing.
@@ -114,8 +148,20 @@ fn share_value(fewer: Set<Text>, more: Set<Text>) -> Bool {
   fewer.any(value => not value.is_empty() and more.has(value))
 }
 
-fn described(path: Str, shape: Shape) -> Text {
-  :one_of(values) = shape else return path
+fn message_for(needs: Needs, sides: Sides, shapes: [read Shape?]) -> Text {
+  proved require are_slots(needs.slots, sides) and shapes.size == needs.slots.size
+
+  left = described(needs.path_of(sides.left), shapes[Int(sides.left)])
+  right = match sides.right {
+    :slot(id) => described(needs.path_of(id), shapes[Int(id)])
+    :quoted(text) => in_quotes(text)
+  }
+
+  "{left} can never equal {right}"
+}
+
+fn described(path: Str, shape: read Shape?) -> Text {
+  some(:one_of(values)) = shape else return path
   if values.is_empty() { return "{path} (no values)" }
 
   shown = List.filled_by(min(values.size, shown_values), i => in_quotes(values.key_at(i)))
@@ -150,5 +196,25 @@ spec fn is_shape_at(provided: Record, route: Route, found: read Shape?) -> Bool 
     some(shape) if route != :root =>
       found is some(present) and identical(present, rules.present(shape))
     else => found is none
+  }
+}
+
+spec fn are_told(
+  needs: Needs,
+  provided: Record,
+  sides: Sides,
+  occurrences: [Occurrence],
+  findings: [Finding],
+) -> Bool {
+  if rules.is_never_equal(
+    provided,
+    needs.route_of(sides.left),
+    partner_of(needs.slots, sides.right),
+  ) {
+    any finding in findings {
+      every at in occurrences {
+        rules.tells_of(finding.problem, :pairing(pairing_of(needs.slots, sides, at)))
+      }
+    }
   }
 }
