@@ -1,7 +1,7 @@
 // Walks a tree, and records each use of a path against the data that it stands for.
 //
-// The walker changes its variables and guards in place. Each `scope` is what rules.stet says that
-// they are at that point. It's only there for the proofs, and costs nothing.
+// The walker changes its variables and guards in path_value. Each `scope` is what rules.stet says
+// that they are at that point. It's only there for the proofs, and costs nothing.
 
 part infer_proofs
 
@@ -9,7 +9,7 @@ import ./fragments { Fragments, are_matched }
 import ./guards { Formula }
 import ./needs { Needs, Side, Value }
 import ./problem { Problem }
-import ./rules { Demand, PathUse, Place, Scope, Variables }
+import ./rules { Demand, PathUse, PathValue, Scope, Variables }
 import ./span { Span }
 import ./tree {
   Branch, Choice, Comparison, Condition, DataPath, Fragment, Include, Loop, Node, lie_in,
@@ -196,7 +196,7 @@ fn Walker.walk_loop(edit self, each: Loop, scope: ProofOnly<Scope>) fails Proble
 
   list = @use_path(each.list, :looped, scope).value
   slot = @needs.child(list.slot, :item, each.list.span, @included_at)
-  item = Value { slot, origin: @depth + 1 }
+  item = Value { slot, loop_depth: @depth + 1 }
 
   shadowed = @variables.swap_remove(each.variable)
   @variables[each.variable] = Binding { value: item, head: :loop_variable }
@@ -348,17 +348,17 @@ fn Walker.assume(
   prove every value: Value {
     guards.shows(formula, outcome, value)
       == (@needs.has(value.slot)
-        and rules.shows(condition, scope.variables, outcome, place_of(@needs, value)))
+        and rules.shows(condition, scope.variables, outcome, path_value_of(@needs, value)))
   } by {
     shows_alike(@needs, formula, condition, scope.variables, outcome, value)
   }
 
-  prove every place: Place {
-    if rules.shows(condition, scope.variables, outcome, place) {
-      any value: Value { stands_for(@needs, value, place) }
+  prove every path_value: PathValue {
+    if rules.shows(condition, scope.variables, outcome, path_value) {
+      any value: Value { stands_for(@needs, value, path_value) }
     }
   } by {
-    shown_has_value(@needs, formula, condition, scope.variables, outcome, place)
+    shown_has_value(@needs, formula, condition, scope.variables, outcome, path_value)
   }
 }
 
@@ -400,7 +400,7 @@ fn Walker.use_path(edit self, path: DataPath, role: Role, scope: ProofOnly<Scope
 
   claim if succeeds { has_used(@needs, result.value, role) }
   claim if succeeds {
-    stands_for(@needs, result.value, rules.place_of(path, scope.variables))
+    stands_for(@needs, result.value, rules.value_of(path, scope.variables))
   }
 
   claim if succeeds { result.head.lies_in(@needs.source) }
@@ -414,7 +414,7 @@ fn Walker.use_path(edit self, path: DataPath, role: Role, scope: ProofOnly<Scope
     invariant @has_stayed_in(scope, old self)
     invariant @needs.are_fields_used(value.slot) and @needs.have_lists_items(none)
     invariant @needs.demands + rules.in_path_from(path, i, role, scope) == demands
-    invariant stands_for(@needs, value, rules.place_at(path, i, scope.variables))
+    invariant stands_for(@needs, value, rules.value_at(path, i, scope.variables))
     invariant rules.spot_of(span) == rules.use_at(path, i, role, scope).spot
 
     @add_use(value, :opened, span, start.head, scope)
@@ -430,7 +430,7 @@ fn Walker.use_path(edit self, path: DataPath, role: Role, scope: ProofOnly<Scope
 fn Walker.look_up(edit self, name: Str, span: Span) -> Binding fails Problem {
   if @variables.get(name) is some(variable) { return variable }
   slot = @needs.child(@needs.root(), :field(name), span, @included_at)
-  Binding { value: Value { slot, origin: 0 }, head: :field }
+  Binding { value: Value { slot, loop_depth: 0 }, head: :field }
 }
 
 fn Walker.add_use(
@@ -441,18 +441,18 @@ fn Walker.add_use(
   head: Head,
   scope: ProofOnly<Scope>,
 ) fails Problem {
-  spec place = place_of(old @needs, value)
+  spec path_value = path_value_of(old @needs, value)
   spec demands = old @needs.demands + [
     :use(PathUse {
-      route: place.route,
+      route: path_value.route,
       role,
       spot: rules.spot_of(span),
       included_at: scope.included_at,
-      is_guarded: scope.guards(place),
+      is_guarded: scope.guards(path_value),
     }),
   ]
 
-  proved require @mirrors(scope) and stands_for(@needs, value, place_of(@needs, value))
+  proved require @mirrors(scope) and stands_for(@needs, value, path_value_of(@needs, value))
   proved require @needs.are_fields_used(value.slot) and @needs.have_lists_items(none)
   proved require span.lies_in(@needs.source) and head.lies_in(@needs.source)
 

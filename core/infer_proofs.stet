@@ -44,12 +44,12 @@ spec fn Walker.may_report(self, problem: Problem, demands: [Demand]) -> Bool {
     and problem.shows_include(@included_at)
 }
 
-spec fn place_of(needs: Needs, value: Value) -> Place {
-  Place { route: needs.route_of(value.slot), origin: value.origin }
+spec fn path_value_of(needs: Needs, value: Value) -> PathValue {
+  PathValue { route: needs.route_of(value.slot), loop_depth: value.loop_depth }
 }
 
-spec fn stands_for(needs: Needs, value: Value, place: Place) -> Bool {
-  needs.has(value.slot) and place_of(needs, value) == place and place.route != :root
+spec fn stands_for(needs: Needs, value: Value, path_value: PathValue) -> Bool {
+  needs.has(value.slot) and path_value_of(needs, value) == path_value and path_value.route != :root
 }
 
 spec fn Head.lies_in(self, source: [u8]) -> Bool {
@@ -59,8 +59,8 @@ spec fn Head.lies_in(self, source: [u8]) -> Bool {
 spec fn are_variables(needs: Needs, bindings: Map<Text, Binding>, variables: Variables) -> Bool {
   every name: Text {
     match (bindings.get(name), variables.get(name)) {
-      (some(binding), some(place)) =>
-        stands_for(needs, binding.value, place) and binding.head.lies_in(needs.source)
+      (some(binding), some(path_value)) =>
+        stands_for(needs, binding.value, path_value) and binding.head.lies_in(needs.source)
       (none, none) => true
       else => false
     }
@@ -69,11 +69,11 @@ spec fn are_variables(needs: Needs, bindings: Map<Text, Binding>, variables: Var
 
 spec fn are_guards(needs: Needs, values: [Value], outcomes: [rules.Outcome]) -> Bool {
   every value in values {
-    needs.has(value.slot) and rules.is_shown(outcomes, place_of(needs, value))
+    needs.has(value.slot) and rules.is_shown(outcomes, path_value_of(needs, value))
   }
-    and every place: Place {
-      if rules.is_shown(outcomes, place) {
-        any value in values { place_of(needs, value) == place }
+    and every path_value: PathValue {
+      if rules.is_shown(outcomes, path_value) {
+        any value in values { path_value_of(needs, value) == path_value }
       }
     }
 }
@@ -85,11 +85,11 @@ spec fn is_formula_of(
   variables: Variables,
 ) -> Bool {
   match (formula, condition) {
-    (:test_of(value), :test_of(path)) => stands_for(needs, value, rules.place_of(path, variables))
+    (:test_of(value), :test_of(path)) => stands_for(needs, value, rules.value_of(path, variables))
     (:compared(left, sign, right), :compared(comparison)) => sign == comparison.sign
-      and stands_for(needs, left, rules.place_of(comparison.left, variables))
+      and stands_for(needs, left, rules.value_of(comparison.left, variables))
       and match (right, comparison.right) {
-        (:value(value), :path(path)) => stands_for(needs, value, rules.place_of(path, variables))
+        (:value(value), :path(path)) => stands_for(needs, value, rules.value_of(path, variables))
         (:quoted(text), :quoted(quoted)) => text == quoted.text
         else => false
       }
@@ -135,7 +135,8 @@ proof fn shows_alike(
   require is_formula_of(needs, formula, condition, variables)
 
   claim guards.shows(formula, held, value)
-    == (needs.has(value.slot) and rules.shows(condition, variables, held, place_of(needs, value)))
+    == (needs.has(value.slot)
+      and rules.shows(condition, variables, held, path_value_of(needs, value)))
 
   match (formula, condition) {
     (:negated(inner), :negated(operand)) =>
@@ -144,7 +145,7 @@ proof fn shows_alike(
       prove every i in 0..formulas.size {
         guards.shows(formulas[i], held, value)
           == (needs.has(value.slot)
-            and rules.shows(operands[i], variables, held, place_of(needs, value)))
+            and rules.shows(operands[i], variables, held, path_value_of(needs, value)))
       } by {
         shows_alike(needs, formulas[i], operands[i], variables, held, value)
       }
@@ -159,19 +160,20 @@ proof fn shown_has_value(
   condition: Condition,
   variables: Variables,
   held: Bool,
-  place: Place,
+  path_value: PathValue,
 ) {
   require is_formula_of(needs, formula, condition, variables)
-    and rules.shows(condition, variables, held, place)
+    and rules.shows(condition, variables, held, path_value)
 
-  claim any value: Value { stands_for(needs, value, place) }
+  claim any value: Value { stands_for(needs, value, path_value) }
 
   match (formula, condition) {
     (:negated(inner), :negated(operand)) =>
-      shown_has_value(needs, inner, operand, variables, not held, place)
+      shown_has_value(needs, inner, operand, variables, not held, path_value)
     (:all_of(formulas), :all_of(operands)) | (:any_of(formulas), :any_of(operands)) => {
-      if operands.find_where(operand => rules.shows(operand, variables, held, place)) is some(i) {
-        shown_has_value(needs, formulas[i], operands[i], variables, held, place)
+      if operands.find_where(operand => rules.shows(operand, variables, held, path_value))
+          is some(i) {
+        shown_has_value(needs, formulas[i], operands[i], variables, held, path_value)
       }
     }
     else => {}

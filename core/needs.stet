@@ -17,15 +17,15 @@ internal type Step = field(Text) | item
 internal type Slot {
   internal readonly usage: Usage = Usage.new(),
   internal readonly children: Map<Step, SlotId> = Map(),
-  internal readonly origin: (SlotId, Step)? = none,
+  internal readonly parent_and_step: (SlotId, Step)? = none,
   internal readonly depth: Int = 0,
   internal readonly route: ProofOnly<Route>,
 }
 
 // One value at the time of rendering. Two nested loops over a list share its item's slot, but a
-// test of one's item says nothing about the other's. So `origin` is the depth of the loop whose
+// test of one's item says nothing about the other's. So `loop_depth` is the depth of the loop whose
 // item the value is a part of, and is 0 outside any item.
-internal data Value { slot: SlotId, origin: Int }
+internal data Value { slot: SlotId, loop_depth: Int }
 
 // The right side of a comparison, with its path looked up.
 internal type Side = value(Value) | quoted(Text)
@@ -44,19 +44,19 @@ pub type Needs {
   pub readonly source: ProofOnly<List<u8>>,
 }
   // The slots are a tree, with one for each route.
-  claim @slots.size > 0 and @slots[0].route == :root and @slots[0].origin is none
+  claim @slots.size > 0 and @slots[0].route == :root and @slots[0].parent_and_step is none
   claim every id: SlotId, slot in @slots {
     @ids.get(slot.route) == id and 0 <= slot.depth <= max_nesting
   }
   claim every route, id in @ids { Int(id) < @slots.size and @slots[id].route == route }
   claim every id: SlotId, slot in @slots {
     every step, child in slot.children {
-      Int(child) < @slots.size and @slots[child].origin == (id, step)
+      Int(child) < @slots.size and @slots[child].parent_and_step == (id, step)
     }
   }
   claim every id: SlotId, slot in @slots {
     Int(id) == 0
-      or slot.origin is some((parent, step))
+      or slot.parent_and_step is some((parent, step))
         and parent < id
         and @slots[parent].children.get(step) == id
         and slot.route == :below(@slots[parent].route, step)
@@ -150,7 +150,7 @@ internal fn Needs.child(
   if depth > max_nesting { fail problem.too_deep(span, "data", included_at) }
 
   spec route = Route.below(@slots[parent].route, step)
-  @slots.push(Slot { origin: (parent, step), depth, route: proof_only(route) })
+  @slots.push(Slot { parent_and_step: (parent, step), depth, route: proof_only(route) })
   child = SlotId.at(@slots, @slots.size - 1)
   @ids = proof_only(@ids.with_entry(route, child))
   @slots[parent].children[step] = child
@@ -219,7 +219,7 @@ internal fn Needs.path_of(self, id: SlotId) -> Text {
   claim result == rules.spelled(@slots[id].route)
   claim terminates
 
-  (parent, step) = @slots[id].origin else return ""
+  (parent, step) = @slots[id].parent_and_step else return ""
   match step {
     :field(name) => if parent == @root() { name } else { "{@path_of(parent)}.{name}" }
     :item => "{@path_of(parent)}[]"

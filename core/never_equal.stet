@@ -53,7 +53,7 @@ fn shapes_of_slots(needs: Needs, provided: Record) -> List<read Shape?> {
   for id: SlotId, slot in needs.slots {
     invariant shapes.size == Int(id) and are_shapes_of(needs, provided, shapes)
 
-    shape: read Shape? = match slot.origin {
+    shape: read Shape? = match slot.parent_and_step {
       none => none
       some((parent, :field(name))) if parent == needs.root() => field_of(provided, name)
       some((parent, step)) => part_of(shapes[Int(parent)], step)

@@ -27,10 +27,11 @@ pub spec data PathUse { route: Route, role: Role, spot: Spot, included_at: Span?
 pub spec data Pairing { left: Route, right: Partner, span: Span, included_at: Span? }
 internal spec type Partner = route(Route) | quoted(Text)
 
-// One value at the time of rendering. `origin` is the depth of the loop whose item it's a part of.
-internal spec data Place { route: Route, origin: Int }
+// The value that a path stands for at the time of rendering. `loop_depth` is the depth of the loop
+// whose item it's a part of.
+internal spec data PathValue { route: Route, loop_depth: Int }
 
-internal type Variables = SpecMap<Text, Place>
+internal type Variables = SpecMap<Text, PathValue>
 
 // How a condition came out, and what the variables in it stood for.
 internal spec data Outcome { condition: Condition, variables: Variables, held: Bool }
@@ -49,7 +50,7 @@ internal spec data Scope {
 pub spec fn demands_of(tree: [Node]) -> [Demand] { in_nodes(tree, top_scope(tree)) }
 
 internal spec fn top_scope(tree: [Node]) -> Scope {
-  Scope { tree, variables: SpecMap<Text, Place>(), outcomes: [], included_at: none, depth: 0 }
+  Scope { tree, variables: SpecMap<Text, PathValue>(), outcomes: [], included_at: none, depth: 0 }
 }
 
 internal spec fn in_nodes(nodes: [Node], scope: Scope) -> [Demand] {
@@ -130,12 +131,12 @@ internal spec fn in_right_side(right: RightSide, scope: Scope) -> [Demand] {
 }
 
 internal spec fn pairing_at(comparison: Comparison, scope: Scope) -> Pairing {
-  left = place_of(comparison.left, scope.variables).route
+  left = value_of(comparison.left, scope.variables).route
   included_at = scope.included_at
   match comparison.right {
     :path(path) => Pairing {
       left,
-      right: :route(place_of(path, scope.variables).route),
+      right: :route(value_of(path, scope.variables).route),
       span: path.span,
       included_at,
     }
@@ -166,37 +167,41 @@ internal spec fn in_path_from(path: DataPath, at: Int, role: Role, scope: Scope)
 internal spec fn use_at(path: DataPath, at: Int, role: Role, scope: Scope) -> PathUse {
   require 0 <= at < path.names.size
 
-  place = place_at(path, at, scope.variables)
+  value = value_at(path, at, scope.variables)
   PathUse {
-    route: place.route,
+    route: value.route,
     role,
     spot: Spot { ..spot_of(path.span), end: path.span.start + size_through(path.names, at) },
     included_at: scope.included_at,
-    is_guarded: scope.guards(place),
+    is_guarded: scope.guards(value),
   }
 }
 
-internal spec fn place_of(path: DataPath, variables: Variables) -> Place {
-  place_at(path, path.names.size - 1, variables)
+internal spec fn value_of(path: DataPath, variables: Variables) -> PathValue {
+  value_at(path, path.names.size - 1, variables)
 }
 
 // A first name is a variable if there's one of that name, and otherwise a field of the root.
-internal spec fn place_at(path: DataPath, at: Int, variables: Variables) -> Place {
+internal spec fn value_at(path: DataPath, at: Int, variables: Variables) -> PathValue {
   require 0 <= at < path.names.size
 
   name = path.names[at]
   if at == 0 {
-    return variables.get(name) else Place { route: :below(:root, :field(name)), origin: 0 }
+    return variables.get(name) else PathValue { route: :below(:root, :field(name)), loop_depth: 0 }
   }
 
-  outer = place_at(path, at - 1, variables)
-  Place { route: :below(outer.route, :field(name)), origin: outer.origin }
+  outer = value_at(path, at - 1, variables)
+  PathValue { route: :below(outer.route, :field(name)), loop_depth: outer.loop_depth }
 }
 
 internal spec fn Scope.deeper(self) -> Scope { Scope { ..self, depth: @depth + 1 } }
 
 internal spec fn Scope.in_body_of(self, each: Loop) -> Scope {
-  item = Place { route: :below(place_of(each.list, @variables).route, :item), origin: @depth + 1 }
+  item = PathValue {
+    route: :below(value_of(each.list, @variables).route, :item),
+    loop_depth: @depth + 1,
+  }
+
   Scope { ..self, variables: @variables.with_entry(each.variable, item) }
 }
 
@@ -217,10 +222,10 @@ internal spec fn bound(
   outer: Variables,
 ) -> Variables {
   if not 0 < count <= min(fragment.parameters.size, include.arguments.size) {
-    return SpecMap<Text, Place>()
+    return SpecMap<Text, PathValue>()
   }
 
-  argument = place_of(include.arguments[count - 1], outer)
+  argument = value_of(include.arguments[count - 1], outer)
   bound(fragment, include, count - 1, outer).with_entry(fragment.parameters[count - 1], argument)
 }
 
@@ -228,48 +233,48 @@ internal spec fn Scope.given(self, condition: Condition, held: Bool) -> Scope {
   Scope { ..self, outcomes: @outcomes + [Outcome { condition, variables: @variables, held }] }
 }
 
-internal spec fn Scope.guards(self, place: Place) -> Bool { is_shown(@outcomes, place) }
+internal spec fn Scope.guards(self, value: PathValue) -> Bool { is_shown(@outcomes, value) }
 
-internal spec fn is_shown(outcomes: [Outcome], place: Place) -> Bool {
+internal spec fn is_shown(outcomes: [Outcome], value: PathValue) -> Bool {
   any outcome in outcomes {
-    shows(outcome.condition, outcome.variables, outcome.held, place)
+    shows(outcome.condition, outcome.variables, outcome.held, value)
   }
 }
 
-// Whether the condition's coming out as `held` shows that a test of the place has passed.
+// Whether the condition's coming out as `held` shows that a test of the value has passed.
 internal spec fn shows(
   condition: Condition,
   variables: Variables,
   held: Bool,
-  place: Place,
+  value: PathValue,
 ) -> Bool {
   match (condition, held) {
-    (:test_of(path), _) => held and place_of(path, variables) == place
+    (:test_of(path), _) => held and value_of(path, variables) == value
     (:compared(comparison), _) => held == (comparison.sign is :equal)
-      and (place_of(comparison.left, variables) == place
-        or comparison.right is :path(path) and place_of(path, variables) == place)
-    (:negated(inner), _) => shows(inner, variables, not held, place)
+      and (value_of(comparison.left, variables) == value
+        or comparison.right is :path(path) and value_of(path, variables) == value)
+    (:negated(inner), _) => shows(inner, variables, not held, value)
     (:all_of(operands), true) | (:any_of(operands), false) => any operand in operands {
-      shows(operand, variables, held, place)
+      shows(operand, variables, held, value)
     }
     (:all_of(operands), false) | (:any_of(operands), true) => operands.size > 0
-      and every operand in operands { shows(operand, variables, held, place) }
+      and every operand in operands { shows(operand, variables, held, value) }
   }
 }
 
 // The data at the time of rendering. `texts` has what each text that's present would print, and
 // `passing` has the other values that pass their tests.
-spec data Data { texts: SpecMap<Place, Text>, passing: SpecSet<Place> }
+spec data Data { texts: SpecMap<PathValue, Text>, passing: SpecSet<PathValue> }
 
-spec fn Data.passes(self, place: Place) -> Bool {
-  if @texts.get(place) is some(text) { not text.is_empty() } else { @passing.has(place) }
+spec fn Data.passes(self, value: PathValue) -> Bool {
+  if @texts.get(value) is some(text) { not text.is_empty() } else { @passing.has(value) }
 }
 
 // An absent or empty value equals nothing.
 spec fn are_equal(comparison: Comparison, variables: Variables, data: Data) -> Bool {
-  left = data.texts.get(place_of(comparison.left, variables)) else return false
+  left = data.texts.get(value_of(comparison.left, variables)) else return false
   not left.is_empty() and match comparison.right {
-    :path(path) => data.texts.get(place_of(path, variables)) == left
+    :path(path) => data.texts.get(value_of(path, variables)) == left
     :quoted(quoted) => quoted.text == left
   }
 }
@@ -277,7 +282,7 @@ spec fn are_equal(comparison: Comparison, variables: Variables, data: Data) -> B
 // What a condition means.
 spec fn holds(condition: Condition, variables: Variables, data: Data) -> Bool {
   match condition {
-    :test_of(path) => data.passes(place_of(path, variables))
+    :test_of(path) => data.passes(value_of(path, variables))
     :compared(comparison) => are_equal(comparison, variables, data) == (comparison.sign is :equal)
     :negated(inner) => not holds(inner, variables, data)
     :all_of(operands) => operands.all(operand => holds(operand, variables, data))
@@ -286,23 +291,28 @@ spec fn holds(condition: Condition, variables: Variables, data: Data) -> Bool {
 }
 
 // Whatever the data, a use is never called guarded where the test of its value could have failed.
-pub proof fn guards_have_passed(scope: Scope, place: Place, data: Data) {
+pub proof fn guards_have_passed(scope: Scope, value: PathValue, data: Data) {
   require every outcome in scope.outcomes {
     holds(outcome.condition, outcome.variables, data) == outcome.held
   }
 
-  claim if scope.guards(place) { data.passes(place) }
+  claim if scope.guards(value) { data.passes(value) }
 
   prove every outcome in scope.outcomes {
-    if shows(outcome.condition, outcome.variables, outcome.held, place) { data.passes(place) }
+    if shows(outcome.condition, outcome.variables, outcome.held, value) { data.passes(value) }
   } by {
-    shown_has_passed(outcome.condition, outcome.variables, place, data)
+    shown_has_passed(outcome.condition, outcome.variables, value, data)
   }
 }
 
-proof fn shown_has_passed(condition: Condition, variables: Variables, place: Place, data: Data) {
-  claim if shows(condition, variables, holds(condition, variables, data), place) {
-    data.passes(place)
+proof fn shown_has_passed(
+  condition: Condition,
+  variables: Variables,
+  value: PathValue,
+  data: Data,
+) {
+  claim if shows(condition, variables, holds(condition, variables, data), value) {
+    data.passes(value)
   }
 }
 
