@@ -20,8 +20,6 @@ internal fn passed_tests(formula: Formula, outcome: Bool) -> Set<Value> {
     }
   }
 
-  // A plain test does guard its value.
-  claim if formula is :test_of(value) and outcome { result.has(value) }
   claim every value: Value { result.has(value) == shows(formula, outcome, value) }
   claim terminates
 
