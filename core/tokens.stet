@@ -342,7 +342,11 @@ fn TagReader.eat(edit self, symbol: Str) -> Bool {
   @input.eat(symbol)
 }
 
-fn TagReader.eat_rest(edit self) -> Str { @input.eat_chars_while(_ => true) }
+fn TagReader.eat_rest(edit self) -> Str {
+  rest = @input.rest
+  _ = @input.eat(rest)
+  rest
+}
 
 fn TagReader.eat_keyword(edit self, keyword: Str) -> Bool {
   @input.eat_keyword(keyword, name_bytes)
