@@ -428,6 +428,9 @@ fn Walker.use_path(edit self, path: DataPath, role: Role, scope: ProofOnly<Scope
 
 // Finds what a path's first name stands for.
 fn Walker.look_up(edit self, name: Text, span: Span) -> Binding fails Problem {
+  proved require span.lies_in(@needs.source)
+  proved require if @included_at is some(tag) { tag.lies_in(@needs.source) }
+
   if @variables.get(name) is some(variable) { return variable }
   slot = @needs.child(@needs.root(), :field(name), span, @included_at)
   Binding { value: Value { slot, loop_depth: 0 }, head: :field }

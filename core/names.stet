@@ -13,3 +13,9 @@ internal fn eat_name(edit input: scan.Scanner) -> Text? {
   if not is_at_name(input) { return none }
   input.eat_while(name_bytes)
 }
+
+// Consumes `name` if it begins exactly here, and isn't just the start of a longer one.
+internal fn eat_whole_name(edit input: scan.Scanner, name: Str) -> Bool {
+  if input.rest.get(name.size) is some(next) and name_bytes.has(next) { return false }
+  input.eat(name)
+}

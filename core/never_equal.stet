@@ -36,7 +36,13 @@ internal fn findings(needs: Needs, provided: Record) -> List<Finding> {
     path = needs.path_of(sides.left)
     message = message_for(needs, sides, shapes)
     labels = occurrences.map(at => at.label(:compared))
-    found.push(Finding.new(:never_equal, path, message, labels, occurrences[0].number))
+    finding = Finding.new(:never_equal, path, message, labels, occurrences[0].number)
+    prove every label in finding.problem.labels {
+      any at in occurrences { at.label(:compared) == label }
+    }
+
+    prove rules.is_deserved(finding.problem, provided, needs.demands)
+    found.push(finding)
   }
 
   found

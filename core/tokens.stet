@@ -3,7 +3,7 @@
 import scan
 import ./comments { read_comment }
 import ./lexer { Tag, whitespace }
-import ./names { eat_name, is_at_name, name_bytes }
+import ./names { eat_name, eat_whole_name, is_at_name, name_bytes }
 import ./problem { Problem }
 import ./span { Locator, Span }
 import ./tree {
@@ -108,10 +108,9 @@ fn TagReader.fallback(edit self) -> Fallback? fails Problem {
 
   claim if fails Problem(problem) { problem.lies_in(@locator.source) }
 
-  // `eat_keyword` skips form feeds, even if it then finds no keyword. None may follow a printed
-  // path, so it's only called once a name is known to be next.
+  // `eat_keyword` would skip form feeds too, and so let one follow a printed path.
   @skip_spaces()
-  if not (is_at_name(@input) and @eat_keyword("or")) { return none }
+  if not eat_whole_name(edit @input, "or") { return none }
 
   spec after_or = @position()
   @skip_spaces()
