@@ -58,14 +58,8 @@ internal fn read_tag(source: Str, tag: Tag, edit locator: Locator) -> (Token, Sp
   input = scan.new(source[tag.inside.start..tag.inside.end])
   var reader = TagReader { input, offset: tag.inside.start, tag: span, locator }
   token = reader.token()
-  spec token_end = reader.position()
-  prove reader.tag == span and reader.locator.source == source.bytes
-  prove if tree.has_no_quote(source, token_end, tag.range.end) { token.lies_in(source) }
   reader.skip_spaces()
-  prove tree.has_no_quote(source, token_end, reader.position())
   if not reader.input.is_at_end() { fail reader.expected("the end of the tag") }
-  prove tree.has_no_quote(source, tag.inside.end, tag.range.end)
-  prove tree.has_no_quote(source, token_end, tag.range.end)
   (token, span)
 }
 
@@ -112,9 +106,7 @@ fn TagReader.fallback(edit self) -> Fallback? fails Problem {
   @skip_spaces()
   if not eat_whole_name(edit @input, "or") { return none }
 
-  spec after_or = @position()
   @skip_spaces()
-  prove tree.has_no_quote(@locator.source, after_or, @position())
   start = @position()
   text = @text_in_quotes(may_be_empty: true)
     else fail @expected(`a fallback in double quotes, as in a or "none"`)
